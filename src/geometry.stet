@@ -1,0 +1,44 @@
+// Exact geometry of rectangles, seen from above.
+import ./units { Length, Position, max_length }
+
+pub type Edge = Int where -max_length <= it <= 2 * max_length
+
+pub data Rectangle { left: Edge, right: Edge, front: Edge, back: Edge }
+  where left < right and front < back
+
+pub fn Rectangle.at(x: Position, y: Position, along_x: Length, along_y: Length) -> Rectangle {
+  Rectangle { left: x, right: x + along_x, front: y, back: y + along_y }
+}
+
+pub fn Rectangle.area(self) -> Int { (@right - @left) * (@back - @front) }
+
+// Whether the rectangle covers the square millimeter whose front left corner is at (x, y).
+pub spec fn Rectangle.covers(self, x: Int, y: Int) -> Bool {
+  @left <= x < @right and @front <= y < @back
+}
+
+// Rectangles that only touch don't overlap.
+pub fn Rectangle.overlaps(self, other: Rectangle) -> Bool {
+  claim result == any x: Int, y: Int { @covers(x, y) and other.covers(x, y) }
+
+  left = max(@left, other.left)
+  front = max(@front, other.front)
+  is_shared = left < min(@right, other.right) and front < min(@back, other.back)
+  prove is_shared == (@covers(left, front) and other.covers(left, front))
+  is_shared
+}
+
+pub fn Rectangle.intersection(self, other: Rectangle) -> Rectangle? {
+  claim (result is not none) == @overlaps(other)
+  claim if result is some(both) {
+    every x: Int, y: Int { both.covers(x, y) == (@covers(x, y) and other.covers(x, y)) }
+  }
+
+  if not @overlaps(other) { return none }
+  Rectangle {
+    left: max(@left, other.left),
+    right: min(@right, other.right),
+    front: max(@front, other.front),
+    back: min(@back, other.back),
+  }
+}

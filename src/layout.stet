@@ -1,0 +1,69 @@
+// What staff describe: the pallet, the kinds of carton, and where cartons go in each tier.
+import ./geometry { Rectangle }
+import ./units { Grams, Length, Position }
+
+pub type Books = Int where 0 <= it <= 1_000_000
+
+// `strength` is the load that a dry carton can bear when it's spread evenly over the top.
+pub data Carton {
+  name: Text,
+  length: Length,
+  width: Length,
+  height: Length,
+  weight: Grams,
+  strength: Grams,
+  books: Books,
+}
+
+// A carton whose front left corner is at (x, y). Its length runs along x unless it's turned.
+pub data Placement { carton: Carton, x: Position, y: Position, is_turned: Bool = false }
+
+pub fn Placement.footprint(self) -> Rectangle {
+  if @is_turned {
+    Rectangle.at(@x, @y, @carton.width, @carton.length)
+  } else {
+    Rectangle.at(@x, @y, @carton.length, @carton.width)
+  }
+}
+
+// One level layer of cartons.
+pub type Tier { pub readonly placements: List<Placement> }
+  claim @placements.size > 0
+  claim every placement in @placements { placement.carton.height == @placements[0].carton.height }
+  // No two cartons overlap.
+  claim every i in 0..@placements.size, j in 0..i {
+    not @placements[i].footprint().overlaps(@placements[j].footprint())
+  }
+
+// Why a carton can't join a tier.
+pub type Clash = overlaps(Placement) | other_height(Length)
+
+pub fn Tier.new(take first: Placement) -> Tier { Tier { placements: [first] } }
+
+pub fn Tier.height(self) -> Length { @placements[0].carton.height }
+
+pub fn Tier.add(edit self, placement: Placement) {
+  claim fails
+    == (placement.carton.height != (old self).height()
+      or any other in old @placements { placement.footprint().overlaps(other.footprint()) })
+  claim @placements == if succeeds { old @placements + [placement] } else { old @placements }
+
+  footprint = placement.footprint()
+  if @placements.first_where(other => footprint.overlaps(other.footprint())) is some(in_the_way) {
+    fail Clash.overlaps(in_the_way)
+  }
+
+  if placement.carton.height != @height() { fail Clash.other_height(@height()) }
+  @placements.push(placement)
+}
+
+// Tiers from the bottom up. A taller stack starts again from the first.
+pub data Pattern { name: Text, tiers: List<Tier> } where tiers.size > 0
+
+// The tier at a level of the stack, where level 0 is on the pallet.
+pub fn Pattern.tier_at(self, level: Size) -> read Tier { @tiers[level % @tiers.size] }
+
+// The limits are on the cartons alone, without the pallet's own height and weight.
+pub data Pallet { length: Length, width: Length, max_height: Length, max_load: Grams? = none }
+
+pub fn Pallet.deck(self) -> Rectangle { Rectangle.at(0, 0, @length, @width) }
