@@ -1,0 +1,137 @@
+// Whether a carton's center of weight lies within its supports, decided in exact integers.
+import ./geometry { Edge, Rectangle }
+import ./layout { Pallet, Pattern, Placement }
+import ./units { max_length }
+
+type Reach = Int where -6 * max_length <= it <= 6 * max_length
+
+// A point relative to a carton's center. It's in half millimeters, since a center may fall on one.
+data Offset { x: Reach, y: Reach }
+
+fn offset_from_center(footprint: Rectangle, x: Edge, y: Edge) -> Offset {
+  Offset {
+    x: 2 * x - footprint.left - footprint.right,
+    y: 2 * y - footprint.front - footprint.back,
+  }
+}
+
+// Whether the support touches the carton somewhere past its center, in the direction (a, b).
+spec fn touches_beyond_center(footprint: Rectangle, support: Rectangle, a: Int, b: Int) -> Bool {
+  x = if a > 0 { min(footprint.right, support.right) } else { max(footprint.left, support.left) }
+  y = if b > 0 { min(footprint.back, support.back) } else { max(footprint.front, support.front) }
+  footprint.overlaps(support)
+    and a * (2 * x - footprint.left - footprint.right)
+        + b * (2 * y - footprint.front - footprint.back)
+      > 0
+}
+
+// Whichever way the carton might fall, a support touches it on that side of its center.
+pub spec fn cannot_topple(footprint: Rectangle, supports: [Rectangle]) -> Bool {
+  every a: Int, b: Int {
+    if a != 0 or b != 0 {
+      any support in supports { touches_beyond_center(footprint, support, a, b) }
+    }
+  }
+}
+
+// The corners of the patches where the supports touch the carton.
+fn contact_corners(footprint: Rectangle, supports: [Rectangle]) -> List<Offset> {
+  claim every corner in result, a: Int, b: Int {
+    if a * corner.x + b * corner.y > 0 {
+      any support in supports { touches_beyond_center(footprint, support, a, b) }
+    }
+  }
+
+  var corners = List<Offset>()
+  for support in supports {
+    invariant every corner in corners, a: Int, b: Int {
+      if a * corner.x + b * corner.y > 0 {
+        any each in supports { touches_beyond_center(footprint, each, a, b) }
+      }
+    }
+
+    patch = footprint.intersection(support) else continue
+    corners.push(offset_from_center(footprint, patch.left, patch.front))
+    corners.push(offset_from_center(footprint, patch.right, patch.front))
+    corners.push(offset_from_center(footprint, patch.right, patch.back))
+    corners.push(offset_from_center(footprint, patch.left, patch.back))
+  }
+
+  corners
+}
+
+// Whether a line between two corners crosses the x axis to the right of the center (if `side` is 1)
+// or to its left (if it's -1).
+fn crosses_axis(corners: [Offset], side: Int) -> Bool {
+  require side == 1 or side == -1
+  claim if result {
+    every a: Int, b: Int {
+      if a * side > 0 {
+        any corner in corners { a * corner.x + b * corner.y > 0 }
+      }
+    }
+  }
+
+  for behind in corners {
+    for ahead in corners {
+      if ahead.y < 0 <= behind.y and side * (ahead.x * behind.y - ahead.y * behind.x) > 0 {
+        return true
+      }
+    }
+  }
+
+  false
+}
+
+// Whether the carton's center is strictly inside the convex outline of its contact patches.
+pub fn is_supported(footprint: Rectangle, supports: [Rectangle]) -> Bool {
+  claim if result { cannot_topple(footprint, supports) }
+
+  corners = contact_corners(footprint, supports)
+  corners.any(corner => corner.y > 0)
+    and corners.any(corner => corner.y < 0)
+    and crosses_axis(corners, 1)
+    and crosses_axis(corners, -1)
+}
+
+// What the cartons at a level may rest on.
+pub fn supports_under(pallet: Pallet, pattern: Pattern, level: Size) -> List<Rectangle> {
+  claim result
+    == if level == 0 {
+      [pallet.deck()]
+    } else {
+      pattern.tiers[(level - 1) % pattern.tiers.size].placements.map(
+        placement => placement.footprint()
+      )
+    }
+
+  if level == 0 { return [pallet.deck()] }
+  pattern.tier_at(level - 1).placements.map(placement => placement.footprint())
+}
+
+pub data Unsupported { level: Size, placement: Placement }
+
+pub spec fn is_level_supported(pallet: Pallet, pattern: Pattern, level: Size) -> Bool {
+  every placement in pattern.tier_at(level).placements {
+    cannot_topple(placement.footprint(), supports_under(pallet, pattern, level))
+  }
+}
+
+// The lowest carton whose center is outside its supports. The last level that's tried is the
+// pattern's first tier on top of its last, after which the levels repeat.
+pub fn find_unsupported(pallet: Pallet, pattern: Pattern) -> Unsupported? {
+  claim if result is none {
+    every level in 0..=pattern.tiers.size { is_level_supported(pallet, pattern, level) }
+  }
+
+  for level in 0..=pattern.tiers.size {
+    supports = supports_under(pallet, pattern, level)
+    for placement in pattern.tier_at(level).placements {
+      if not is_supported(placement.footprint(), supports) {
+        return Unsupported { level, placement }
+      }
+    }
+  }
+
+  none
+}
