@@ -1,0 +1,15 @@
+import ./samples { pattern_of, place, roomy_pallet }
+
+test "each carton touches what's under it in the tier just below" {
+  pattern = pattern_of([[place(-50, 0), place(450, 0)], [place(200, 0)]])
+  stack = Stack(roomy_pallet, pattern, 3)
+  expect stack.blocks.map(block => block.level) == [0, 0, 1, 2, 2]
+  expect stack.patches == [
+    Patch { upper: 0, lower: none, area: Rectangle.at(0, 0, 350, 300) },
+    Patch { upper: 1, lower: none, area: Rectangle.at(450, 0, 400, 300) },
+    Patch { upper: 2, lower: 0, area: Rectangle.at(200, 0, 150, 300) },
+    Patch { upper: 2, lower: 1, area: Rectangle.at(450, 0, 150, 300) },
+    Patch { upper: 3, lower: 2, area: Rectangle.at(200, 0, 150, 300) },
+    Patch { upper: 4, lower: 2, area: Rectangle.at(450, 0, 150, 300) },
+  ]
+}
