@@ -1,5 +1,7 @@
 // Cartons and patterns that several modules' tests share.
+import random
 import ./layout { Carton, Pallet, Pattern, Placement, Tier }
+import ./support
 import ./units { Position }
 
 pub const novels = Carton {
@@ -29,4 +31,41 @@ fn tier_of(placements: [Placement]) -> Tier {
   }
 
   tier
+}
+
+// Ragged rows of mixed cartons, with gaps and overhangs, in which every center is supported.
+pub fn random_pattern(edit rng: random.Rng) -> Pattern {
+  loop {
+    var tiers = List<List<Placement>>()
+    for _ in 0..rng.between(1, 4) { tiers.push(random_tier(edit rng)) }
+    pattern = pattern_of(tiers)
+    if support.find_unsupported(roomy_pallet, pattern) is none { return pattern }
+  }
+}
+
+fn random_tier(edit rng: random.Rng) -> List<Placement> {
+  var placements = List<Placement>(), y = rng.between(-100, 50)
+  height = rng.between(150, 300)
+  for _ in 0..rng.between(1, 3) {
+    var x = rng.between(-100, 50)
+    width = rng.between(200, 400)
+    for _ in 0..rng.between(1, 3) {
+      carton = Carton {
+        ..novels,
+        length: rng.between(200, 400),
+        width,
+        height,
+        weight: rng.between(100, 500) * rng.between(1, 60),
+        strength: rng.between(100_000, 900_000),
+        books: rng.between(0, 60),
+      }
+
+      placements.push(place(x, y, carton))
+      x += carton.length + rng.between(0, 2) * rng.between(0, 60)
+    }
+
+    y += width + rng.between(0, 2) * rng.between(0, 60)
+  }
+
+  placements
 }

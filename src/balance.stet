@@ -1,0 +1,180 @@
+// Finds how the whole stack settles. Each carton is a rigid block that can sink and tilt, and the
+// stack comes to rest where its energy is lowest. That energy is convex, so Newton's method with a
+// line search finds the lowest point, unless there's none because something tips.
+import vectors { Vec3, vec3 }
+import ./contact { Plane, Point, Push, Springs }
+import ./skyline
+import ./stack { Patch, Stack }
+
+// `tips` holds the position of a block that goes over. A stack that's `unsettled` wasn't shown
+// either to stand or to tip, which happens when it's balanced on an edge.
+pub type Collapse = tips(Size) | unsettled
+
+// The force that may be left over on a carton, as a share of what it passes down.
+const tolerance = 1e-9
+
+const max_steps = 200
+
+// Returns how far each patch is squeezed when every carton is in balance.
+//
+// The squeezes are kept in place of the cartons' positions. High in a leaning stack, they're tiny
+// differences between large movements, and would be lost to rounding.
+pub fn settle(stack: Stack) -> List<Plane> {
+  claim if succeeds { is_balanced(stack, result) }
+
+  var squeezes = List.filled(stack.patches.size, Vec3.zero<F64>())
+  for _ in 0..max_steps {
+    if is_balanced(stack, squeezes) { return squeezes }
+
+    moves = newton_step(stack, squeezes) else break
+    changes = stack.patches.map(patch => squeeze_from(stack, patch, moves))
+    if shows_tipping(stack, moves, changes) { fail Collapse.tips(lowest_toppling(moves)) }
+    squeezes = advanced(squeezes, changes, step_length(stack, squeezes, moves, changes))
+  }
+
+  fail Collapse.unsettled
+}
+
+// Whether the forces and moments on every carton cancel out.
+pub fn is_balanced(stack: Stack, squeezes: [Plane]) -> Bool {
+  var passed_down = List.filled(stack.blocks.size, 0.0)
+  for at, patch in stack.patches {
+    passed_down[patch.upper] += contact.push(patch.area, squeezes[at]).z
+  }
+
+  for at, left_over in unbalanced_pushes(stack, squeezes) {
+    carton = stack.blocks[at].placement.carton
+    size = F64(max(carton.length, carton.width))
+    error = left_over.z.abs() + left_over.xy().length() / size
+    if error.is_nan() or error > tolerance * passed_down[at] { return false }
+  }
+
+  true
+}
+
+// The net downward push on each block, around its center.
+fn unbalanced_pushes(stack: Stack, squeezes: [Plane]) -> List<Push> {
+  var pushes = stack.blocks.map(block => vec3(0.0, 0.0, F64(block.placement.carton.weight)))
+  for at, patch in stack.patches {
+    push = contact.push(patch.area, squeezes[at])
+    pushes[patch.upper] -= contact.push_from(push, offset(stack, patch.upper, patch))
+    if patch.lower is some(lower) {
+      pushes[lower] += contact.push_from(push, offset(stack, lower, patch))
+    }
+  }
+
+  pushes
+}
+
+// From a block's center to a patch's.
+fn offset(stack: Stack, block: Size, patch: Patch) -> Point {
+  contact.center(patch.area) - contact.center(stack.blocks[block].placement.footprint())
+}
+
+// How much a patch is squeezed when each block sinks by its plane in `moves`.
+fn squeeze_from(stack: Stack, patch: Patch, moves: [Plane]) -> Plane {
+  from_above = contact.plane_from(moves[patch.upper], offset(stack, patch.upper, patch))
+  lower = patch.lower else return from_above
+  from_above - contact.plane_from(moves[lower], offset(stack, lower, patch))
+}
+
+fn advanced(squeezes: [Plane], changes: [Plane], length: F64) -> List<Plane> {
+  List.filled_by(squeezes.size, at => squeezes[at] + changes[at].scale(length))
+}
+
+// The moves that would balance the stack if the same springs stayed in touch.
+//
+// A carton that has lifted off would leave the equations with no answer, so parted springs keep a
+// trace of their stiffness here. That only steers the search, and has no part in the balance.
+fn newton_step(stack: Stack, squeezes: [Plane]) -> List<Plane>? {
+  pushes = unbalanced_pushes(stack, squeezes).flat_map(push => [push.x, push.y, push.z])
+  for trace in [1e-12, 1e-9, 1e-6, 1e-3] {
+    moves = stiffness(stack, squeezes, trace).solve(copy pushes) else continue
+    return moves.chunks(3).map(move => vec3(move[0], move[1], move[2]))
+  }
+
+  none
+}
+
+// Each block has three rows and columns, for the three parts of its Plane.
+fn stiffness(stack: Stack, squeezes: [Plane], trace: F64) -> skyline.Matrix {
+  var first_touched = List.filled_by(stack.blocks.size, block => Size(block))
+  for patch in stack.patches {
+    if patch.lower is some(lower) {
+      first_touched[patch.upper] = min(first_touched[patch.upper], lower)
+    }
+  }
+
+  var matrix = skyline.Matrix(first_touched.flat_map(block => [Size(3 * block); 3]))
+  for at, patch in stack.patches {
+    (touching, whole) = (Springs.touching(patch.area, squeezes[at]), Springs.whole(patch.area))
+    var sides = [(patch.upper, 1.0)].list()
+    if patch.lower is some(lower) { sides.push((lower, -1.0)) }
+
+    for (moved, moved_sign) in sides {
+      for part, unit in [vec3(1.0, 0.0, 0.0), vec3(0.0, 1.0, 0.0), vec3(0.0, 0.0, 1.0)] {
+        squeeze = contact.plane_from(unit, offset(stack, moved, patch)).scale(moved_sign)
+        push = touching.push(squeeze) + whole.push(squeeze).scale(trace)
+        for (pushed, pushed_sign) in sides {
+          felt = contact.push_from(push, offset(stack, pushed, patch)).scale(pushed_sign)
+          for axis in 0..3 {
+            (row, column) = (3 * pushed + axis, 3 * moved + part)
+            if column <= row { matrix.add(row, column, felt.component(axis)) }
+          }
+        }
+      }
+    }
+  }
+
+  matrix
+}
+
+// How much of a step to take: all of it, or about as far as the energy keeps falling.
+fn step_length(stack: Stack, squeezes: [Plane], moves: [Plane], changes: [Plane]) -> F64 {
+  nearly_flat = 0.1 * rate_of_descent(stack, squeezes, moves)
+  var short = 0.0, long = 1.0, length = 1.0
+  for _ in 0..80 {
+    rate = rate_of_descent(stack, advanced(squeezes, changes, length), moves)
+    if rate.abs() <= nearly_flat or (rate > 0.0 and length == 1.0) { break }
+    if rate > 0.0 { short = length } else { long = length }
+    length = (short + long) / 2.0
+  }
+
+  length
+}
+
+fn rate_of_descent(stack: Stack, squeezes: [Plane], moves: [Plane]) -> F64 {
+  var rate = 0.0
+  for at, push in unbalanced_pushes(stack, squeezes) { rate += push.dot(moves[at]) }
+  rate
+}
+
+// In a balanced stack, the work that gravity does over any moves equals the work done on the
+// patches. The patches under a tier carry exactly the weight from there up, so they can take no
+// more work than that weight times their deepest squeeze. If gravity does more, no balance exists.
+fn shows_tipping(stack: Stack, moves: [Plane], changes: [Plane]) -> Bool {
+  top = stack.blocks.last() else return false
+  var depths = List.filled(top.level + 1, 0.0)
+  for at, patch in stack.patches {
+    level = stack.blocks[patch.upper].level
+    depths[level] = max(depths[level], contact.peak_pressure(patch.area, changes[at]))
+  }
+
+  for level in 1..depths.size { depths[level] += depths[level - 1] }
+
+  var excess_work = 0.0
+  for at, block in stack.blocks {
+    rounding = tolerance * moves[at].z.abs()
+    excess_work += F64(block.placement.carton.weight)
+      * (moves[at].z - rounding - depths[block.level])
+  }
+
+  excess_work > 0.0
+}
+
+// The cartons above a toppling one tilt with it, so the lowest that tilts much is the one to name.
+fn lowest_toppling(moves: [Plane]) -> Size {
+  var steepest = 0.0
+  for move in moves { steepest = max(steepest, move.xy().length()) }
+  moves.find_where(move => move.xy().length() >= steepest / 2.0) else panic("one is the steepest")
+}

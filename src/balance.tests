@@ -1,0 +1,156 @@
+import random
+import ./layout { Carton, Pattern, Placement, Tier }
+import ./support
+import ./units { Position }
+import ./samples { novels, pattern_of, place, random_pattern, roomy_pallet }
+
+// The grams that pass through each patch, with each tier of the pattern used once.
+fn forces(tiers: [List<Placement>]) -> List<F64> {
+  stack = Stack(roomy_pallet, pattern_of(tiers), tiers.size)
+  squeezes = settle(stack)
+  List.filled_by(squeezes.size, at => contact.push(stack.patches[at].area, squeezes[at]).z.round())
+}
+
+test "a column passes its weight straight down" {
+  expect forces([[place(0, 0)], [place(0, 0)], [place(0, 0)]]) == [30_000.0, 20_000.0, 10_000.0]
+}
+
+test "a bridge on two narrow ledges follows the lever rule" {
+  // The ledges are 1 mm wide, and 100.5 mm and 199.5 mm from the bridge's center.
+  post = Carton { ..novels, length: 1 }
+  expect forces([[place(99, 0, post), place(399, 0, post)], [place(0, 0)]])
+    == [16_650.0, 13_350.0, 6650.0, 3350.0]
+}
+
+test "a support that would have to pull carries nothing" {
+  post = Carton { ..novels, length: 10 }
+  tiers: List<List<Placement>> = [
+    [place(0, 0, post), place(180, 0)],
+    [place(0, 0)],
+    [place(195, 0)],
+  ]
+  expect forces(tiers)[2..] == [0.0, 20_000.0, 10_000.0]
+}
+
+test "cartons that each stand on the one below can still tip together" {
+  expect forces([[place(0, 0)], [place(130, 0)], [place(260, 0)]]) == [30_000.0, 20_000.0, 10_000.0]
+  expect forces([[place(0, 0)], [place(134, 0)], [place(268, 0)]]) fails :tips(1)
+}
+
+test "two cartons whose joint center is exactly on an edge don't count as standing" {
+  expect forces([[place(0, 0)], [place(150, 0)], [place(250, 0)]]) fails :unsettled
+}
+
+// Statics alone can't say. The springs above and below each post give by the same total, so
+// (10_000 + 2 * outer) / 50 equals (10_000 + 2 * middle) / 100.
+test "three posts share a load by how much they give" {
+  (narrow, wide) = (Carton { ..novels, length: 50 }, Carton { ..novels, length: 100 })
+  posts = [place(0, 0, narrow), place(150, 0, wide), place(350, 0, narrow)].list()
+  expect forces([posts, [place(0, 0)]])[3..] == [1250.0, 7500.0, 1250.0]
+}
+
+type Shift = Int where -150 <= it <= 150
+
+// A single pile needs no springs: it stands if each joint center is over the carton below.
+test "a single pile tips just when statics says so" (shifts: List<Shift>) {
+  var lefts: List<Int> = [400]
+  for shift in shifts.first_items(8) { lefts.push(lefts[lefts.size - 1] + shift) }
+
+  var margin = F64.infinity()
+  for level in 1..lefts.size {
+    center = F64(lefts[level..].sum()) / F64(lefts.size - level) + 200.0
+    from = F64(max(lefts[level - 1], lefts[level]))
+    to = F64(min(lefts[level - 1], lefts[level]) + 400)
+    margin = min(margin, min(center - from, to - center))
+  }
+
+  stack = Stack(roomy_pallet, pattern_of(lefts.map(left => [place(Position(left), 0)])), lefts.size)
+  stands = (settle(stack).size > 0) catch _ { false }
+  center = F64(lefts.sum()) / F64(lefts.size) + 200.0
+  expect stands == (margin > 0.0 and 400.0 < center < 800.0)
+}
+
+// Scatters cartons of very unequal weights, so that many are near to
+// tipping.
+fn precarious_pattern(edit rng: random.Rng) -> Pattern {
+  var tiers = List<Tier>(), supports = [roomy_pallet.deck()].list()
+  while tiers.size < 7 {
+    var tier: Tier? = none
+    for _ in 0..12 {
+      carton = Carton { ..novels, weight: 10.pow(rng.between(1, 5)) * rng.between(1, 9) }
+      placement = place(rng.between(-200, 600), rng.between(-150, 450), carton)
+      if not support.is_supported(placement.footprint(), supports) { continue }
+      if edit tier is some(started) {
+        started.add(placement) catch _ {}
+      } else {
+        tier = Tier(placement)
+      }
+    }
+
+    if tier is some(filled) {
+      supports = filled.placements.map(placement => placement.footprint())
+      tiers.push(filled)
+    }
+  }
+
+  Pattern { name: "precarious", tiers }
+}
+
+// Checks an answer against the laws alone, in the pallet's coordinates. Only one set of pressures
+// both comes from rigid cartons and balances them.
+fn expect_lawful(stack: Stack, squeezes: [Plane]) {
+  var sinks = Map<Size, Plane>()
+  var sums = stack.blocks.map(block => {
+    outline = block.placement.footprint()
+    vec3(F64(outline.left + outline.right) / 2.0, F64(outline.front + outline.back) / 2.0, 1.0)
+      .scale(F64(block.placement.carton.weight))
+  })
+
+  for at, patch in stack.patches {
+    (x, y) =
+      (F64(patch.area.left + patch.area.right) / 2.0, F64(patch.area.front + patch.area.back) / 2.0)
+    squeeze = squeezes[at]
+    push = contact.push(patch.area, squeeze)
+    expect push.z >= 0.0
+
+    around_corner = vec3(push.x + x * push.z, push.y + y * push.z, push.z)
+    var sink = vec3(squeeze.x, squeeze.y, squeeze.z - squeeze.x * x - squeeze.y * y)
+    sums[patch.upper] -= around_corner
+    if patch.lower is some(lower) {
+      sums[lower] += around_corner
+      sink += sinks.get(lower) else panic("patches are in order from the bottom up")
+    }
+
+    // Every patch under a carton has to agree on where that carton is.
+    expect (sinks.get_or_insert(patch.upper, sink) - sink).length() <= 1e-6 * sink.length()
+  }
+
+  total = F64(stack.blocks.sum(block => block.placement.carton.weight))
+  for sum in sums {
+    expect sum.z.abs() < 1e-8 * total and sum.xy().length() < 1e-5 * total
+  }
+}
+
+test "ragged stacks settle lawfully, or are shown to tip" (seed: u32) {
+  var rng = random.new(seed)
+  stack = Stack(roomy_pallet, random_pattern(edit rng), rng.between(1, 10))
+  expect_lawful(stack, settle(stack) catch :tips(_) { return })
+}
+
+// A few of these balance on a strip far thinner than a hair, where the search gives up.
+test "precarious stacks nearly always get a verdict" {
+  var standing = 0, tipping = 0, unsettled = 0
+  for seed in 0..500 {
+    var rng = random.new(seed)
+    stack = Stack(roomy_pallet, precarious_pattern(edit rng), rng.between(2, 7))
+    squeezes = settle(stack) catch collapse {
+      if collapse is :unsettled { unsettled += 1 } else { tipping += 1 }
+      continue
+    }
+
+    expect_lawful(stack, squeezes)
+    standing += 1
+  }
+
+  expect standing > 100 and tipping > 100 and unsettled <= 2
+}
