@@ -1,0 +1,59 @@
+// Turns a settled stack into the load on each carton, to the nearest gram.
+import ./balance { Collapse }
+import ./contact
+import ./stack { Block, Stack }
+
+// Weight that a carton passes to one below it, or to the deck if `onto` is none.
+pub data Share { onto: Block?, grams: Int }
+
+// `carried` is the weight on the carton's top. `effective` is the evenly spread load that would
+// press as hard as that weight does at its worst point, and is what the carton's strength has to
+// meet.
+pub data Load { block: Block, carried: Int, effective: Int, shares: List<Share> }
+
+// What presses on the top or the bottom of a carton.
+type Face { force: F64 = 0.0, peak_pressure: F64 = 0.0 }
+
+fn Face.press(edit self, force: F64, peak_pressure: F64) {
+  @force += force
+  @peak_pressure = max(@peak_pressure, peak_pressure)
+}
+
+// Returns a Load for each of the stack's blocks, in the same order.
+pub fn solve(stack: Stack) -> List<Load> {
+  claim if succeeds { result.size == stack.blocks.size }
+  claim if succeeds {
+    every at, load in result { load.block == stack.blocks[at] }
+  }
+
+  squeezes = balance.settle(stack)
+  var tops = List.filled(stack.blocks.size, Face {})
+  var bottoms = List.filled(stack.blocks.size, Face {})
+  var shares = List.filled(stack.blocks.size, List<Share>())
+  for at, patch in stack.patches {
+    force = contact.push(patch.area, squeezes[at]).z
+    peak_pressure = contact.peak_pressure(patch.area, squeezes[at])
+    bottoms[patch.upper].press(force, peak_pressure)
+    if patch.lower is some(lower) { tops[lower].press(force, peak_pressure) }
+    onto = patch.lower.map(lower => stack.blocks[lower])
+    shares[patch.upper].push(Share { onto, grams: to_grams(force) })
+  }
+
+  var loads = List<Load>()
+  for at, block in stack.blocks {
+    pressure = worst_pressure(tops[at], bottoms[at])
+    effective = to_grams(pressure * F64(block.placement.footprint().area()))
+    loads.push(Load { block, carried: to_grams(tops[at].force), effective, shares: shares[at] })
+  }
+
+  loads
+}
+
+// A carton's own books rest on its floor and don't crush its walls, so only the carried part of the
+// pressure under it counts.
+fn worst_pressure(top: Face, bottom: Face) -> F64 {
+  max(top.peak_pressure, bottom.peak_pressure * top.force / bottom.force)
+}
+
+// A load too large to count can only come from a stack that's balanced on a point.
+fn to_grams(force: F64) -> Int { force.round().to_int() else fail Collapse.unsettled }
