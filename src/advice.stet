@@ -1,0 +1,150 @@
+// Decides how many tiers of a pattern a pallet can safely hold.
+import ./layout { Pallet, Pattern }
+import ./loads { Load }
+import ./stack { Block, Stack }
+import ./storage { Storage }
+import ./support { Unsupported }
+
+// What's wrong with a stack.
+pub type Obstacle = too_tall(Int) | too_heavy(Int) | crushes(Load) | tips(Block) | unsettled
+
+type Assessment = safe(List<Load>) | unsafe(Obstacle)
+
+pub data Totals { cartons: Int = 0, books: Int = 0, height: Int = 0, weight: Int = 0 }
+
+// `obstacle` is what's wrong with one more tier.
+pub data Recommendation { tiers: Size, totals: Totals, loads: List<Load>, obstacle: Obstacle }
+
+pub type Advice = unsupported(Unsupported) | stack(Recommendation)
+
+spec fn books_in(pattern: Pattern, tiers: Int) -> Int {
+  range_list(0, tiers)
+    .sum(level => pattern.tiers[level % pattern.tiers.size].placements.sum(it => it.carton.books))
+}
+
+spec fn weight_of(pattern: Pattern, tiers: Int) -> Int {
+  range_list(0, tiers)
+    .sum(level => pattern.tiers[level % pattern.tiers.size].placements.sum(it => it.carton.weight))
+}
+
+spec fn height_of(pattern: Pattern, tiers: Int) -> Int {
+  range_list(0, tiers)
+    .sum(level => pattern.tiers[level % pattern.tiers.size].placements[0].carton.height)
+}
+
+fn add_up(pattern: Pattern, tiers: Size) -> Totals {
+  claim result.books == books_in(pattern, tiers)
+  claim result.weight == weight_of(pattern, tiers)
+  claim result.height == height_of(pattern, tiers)
+
+  var totals = Totals {}
+  for level in 0..tiers {
+    invariant totals.height == height_of(pattern, level)
+
+    tier = pattern.tier_at(level)
+    totals.cartons += tier.placements.size
+    totals.books += tier.placements.sum(it => Int(it.carton.books))
+    totals.weight += tier.placements.sum(it => Int(it.carton.weight))
+    totals.height += tier.height()
+  }
+
+  totals
+}
+
+// Storage weakens every carton alike, so this ranks cartons by how near they are to crushing.
+pub fn share_of_strength(load: Load) -> F64 {
+  F64(load.effective) / F64(load.block.placement.carton.strength)
+}
+
+pub fn allowed_load(storage: Storage, load: Load) -> Int {
+  storage.allowed_load(load.block.placement.carton.strength)
+}
+
+spec fn is_borne(storage: Storage, load: Load) -> Bool {
+  load.effective <= storage.allowed_load(load.block.placement.carton.strength)
+}
+
+spec fn is_within_limits(pallet: Pallet, pattern: Pattern, tiers: Int) -> Bool {
+  height_of(pattern, tiers) <= pallet.max_height
+    and if pallet.max_load is some(limit) { weight_of(pattern, tiers) <= limit }
+}
+
+fn assess(pallet: Pallet, storage: Storage, pattern: Pattern, tiers: Size) -> Assessment {
+  claim (result is not :unsafe(:too_tall(_) | :too_heavy(_)))
+    == is_within_limits(pallet, pattern, tiers)
+  claim if result is :safe(found) {
+    found.size == Stack(pallet, pattern, tiers).blocks.size
+      and every load in found { is_borne(storage, load) }
+  }
+
+  claim if result is :unsafe(:crushes(load)) { not is_borne(storage, load) }
+
+  totals = add_up(pattern, tiers)
+  if totals.height > pallet.max_height { return :unsafe(:too_tall(totals.height)) }
+  if pallet.max_load is some(limit) and totals.weight > limit {
+    return :unsafe(:too_heavy(totals.weight))
+  }
+
+  built = Stack(pallet, pattern, tiers)
+  found = loads.solve(built) catch collapse {
+    return match collapse {
+      :tips(at) => :unsafe(:tips(built.blocks[at]))
+      :unsettled => :unsafe(:unsettled)
+    }
+  }
+
+  crushed = found.filter(load => load.effective > allowed_load(storage, load))
+  if crushed.max_by(share_of_strength) is some(worst) {
+    :unsafe(:crushes(worst))
+  } else {
+    :safe(found)
+  }
+}
+
+// A pallet is built a tier at a time, so the search stops at the first stack that's unsafe, even if
+// a further tier would have steadied it. The height limit ends the search if nothing else does.
+pub fn advise(pallet: Pallet, storage: Storage, pattern: Pattern) -> Advice {
+  claim if result is :stack(_) {
+    every level in 0..=pattern.tiers.size { support.is_level_supported(pallet, pattern, level) }
+  }
+
+  claim if result is :stack(best) {
+    best.totals.books == books_in(pattern, best.tiers)
+      and is_within_limits(pallet, pattern, best.tiers)
+  }
+
+  // It's safe all the way up, and one more tier isn't.
+  claim if result is :stack(best) {
+    (every tiers in 1..=best.tiers { assess(pallet, storage, pattern, tiers) is :safe(_) })
+      and assess(pallet, storage, pattern, best.tiers + 1) == :unsafe(best.obstacle)
+  }
+
+  // The loads that are reported are the recommended stack's own.
+  claim if result is :stack(best) and best.tiers > 0 {
+    assess(pallet, storage, pattern, best.tiers) == :safe(best.loads)
+  }
+
+  // Whatever the storage, nobody is told to load a carton past its rated strength.
+  claim if result is :stack(best) {
+    every load in best.loads { load.effective <= load.block.placement.carton.strength }
+  }
+
+  if support.find_unsupported(pallet, pattern) is some(carton) { return :unsupported(carton) }
+
+  var tiers: Size = 0, safe_loads = List<Load>()
+  loop {
+    match take assess(pallet, storage, pattern, tiers + 1) {
+      :safe(found) => safe_loads = found
+      :unsafe(obstacle) => {
+        return :stack(Recommendation {
+          tiers,
+          totals: add_up(pattern, tiers),
+          loads: safe_loads,
+          obstacle,
+        })
+      }
+    }
+
+    tiers += 1
+  }
+}

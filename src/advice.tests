@@ -1,0 +1,76 @@
+import random
+import ./layout { Carton, Placement }
+import ./samples { novels, pattern_of, place, random_pattern, roomy_pallet }
+import ./storage { Humidity }
+
+const dry = Storage { humidity: 50 }
+
+fn recommended(
+  tiers: [List<Placement>],
+  storage: Storage = dry,
+  pallet: Pallet = roomy_pallet,
+) -> Recommendation {
+  :stack(best) = advise(pallet, storage, pattern_of(tiers)) else panic("the pattern is supported")
+  best
+}
+
+test "a carton may bear exactly its strength, and not a gram more" {
+  best = recommended([[place(0, 0)]])
+  expect best.totals == Totals { cartons: 11, books: 264, height: 2200, weight: 110_000 }
+  expect best.obstacle is :crushes(Load { effective: 110_000, block: Block { level: 0, .. }, .. })
+  expect recommended([[place(0, 0, Carton { ..novels, strength: 99_999 })]]).tiers == 10
+}
+
+test "damp and overhang each cost tiers" {
+  expect recommended([[place(0, 0)]], Storage { humidity: 90 }).tiers == 5
+  expect recommended([[place(-40, 0)]]).tiers == 7
+}
+
+test "a weak carton higher up can be the one that crushes" {
+  best =
+    recommended([[place(0, 0)], [place(0, 0, Carton { ..novels, strength: 25_000, books: 7 })]])
+  expect best.tiers == 4 and best.totals.books == 62
+  expect best.obstacle is :crushes(Load { block: Block { level: 1, .. }, .. })
+}
+
+test "the pallet's limits may be reached but not passed" {
+  low = recommended([[place(0, 0)]], pallet: Pallet { ..roomy_pallet, max_height: 600 })
+  expect low.tiers == 3 and low.obstacle == :too_tall(800)
+  light = recommended([[place(0, 0)]], pallet: Pallet { ..roomy_pallet, max_load: 20_000 })
+  expect light.tiers == 2 and light.obstacle == :too_heavy(30_000)
+  tiny = recommended([[place(0, 0)]], pallet: Pallet { ..roomy_pallet, max_height: 199 })
+  expect tiny.tiers == 0 and tiny.totals == Totals {}
+}
+
+test "a stack that tips on the way up isn't saved by a later tier" {
+  strong = Carton { ..novels, strength: 100_000_000 }
+  heavy = Carton { ..strong, weight: 100_000 }
+  tiers: List<List<Placement>> = [
+    [place(0, 0, strong)],
+    [place(140, 0, strong)],
+    [place(280, 0, strong)],
+    [place(120, 0, heavy)],
+  ]
+  best = recommended(tiers)
+  expect best.tiers == 2 and best.obstacle is :tips(Block { level: 1, .. })
+}
+
+test "an unsupported carton fails the pattern, even above the height limit" {
+  pallet = Pallet { ..roomy_pallet, max_height: 200 }
+  expect advise(pallet, dry, pattern_of([[place(0, 0)], [place(200, 0)]])) is :unsupported(_)
+}
+
+test "damper storage never gives more tiers, and the books add up" (
+  seed: u32,
+  a: Humidity,
+  b: Humidity,
+) {
+  var rng = random.new(seed)
+  pattern = random_pattern(edit rng)
+  tiers = pattern.tiers.map(tier => tier.placements)
+  pallet = Pallet { ..roomy_pallet, max_height: 1500 }
+  drier = recommended(tiers, Storage { humidity: min(a, b) }, pallet)
+  expect recommended(tiers, Storage { humidity: max(a, b) }, pallet).tiers <= drier.tiers
+  expect drier.totals.cartons == drier.loads.size
+  expect drier.totals.books == drier.loads.sum(load => Int(load.block.placement.carton.books))
+}
