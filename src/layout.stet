@@ -2,7 +2,9 @@
 import ./geometry { Rectangle }
 import ./units { Grams, Length, Position }
 
-pub type Books = Int where 0 <= it <= 1_000_000
+pub const max_books = 1_000_000
+
+pub type Books = Int where 0 <= it <= max_books
 
 // `strength` is the load that a dry carton can bear when it's spread evenly over the top.
 pub data Carton {
@@ -17,6 +19,10 @@ pub data Carton {
 
 // A carton whose front left corner is at (x, y). Its length runs along x unless it's turned.
 pub data Placement { carton: Carton, x: Position, y: Position, is_turned: Bool = false }
+
+pub Placement is Shown {
+  fn text(self) -> Text { "{@carton.name} at ({@x}, {@y})" }
+}
 
 pub fn Placement.footprint(self) -> Rectangle {
   if @is_turned {

@@ -4,8 +4,10 @@ import ./units { Grams }
 // Relative humidity, in percent.
 pub type Humidity = Int where 0 <= it <= 100
 
+pub type Hundredths = Decimal(2)
+
 // What a carton's strength is divided by, for long storage and rough handling.
-pub type SafetyFactor = Decimal(2) where 1 <= it <= 100
+pub type SafetyFactor = Hundredths where 1 <= it <= 100
 
 pub data Storage { humidity: Humidity, safety: SafetyFactor = 1 }
 

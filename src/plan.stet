@@ -1,0 +1,171 @@
+// Reads the file that staff write. README.md describes its lines.
+import ./entry { Entry, Mistake }
+import ./layout { Carton, Pallet, Pattern, Placement, Tier }
+import ./storage { Hundredths, Storage }
+import ./units { Position, max_length }
+
+pub data Plan { pallet: Pallet, storage: Storage, patterns: List<Pattern> }
+
+// `line` is none if the mistake is something that the whole file lacks.
+pub data Refusal { line: Int?, message: Text }
+
+type DraftTier { line: Int, tier: Tier? = none }
+type DraftPattern { line: Int, name: Text, tiers: List<DraftTier> = [] }
+
+type Draft {
+  pallet: Pallet? = none,
+  storage: Storage? = none,
+  cartons: Map<Text, Carton> = Map(),
+  patterns: List<DraftPattern> = [],
+}
+
+// The most cartons that one `place` line lays in each direction.
+const max_repeats = 100
+
+pub fn parse(text: Str) -> Plan {
+  var draft = Draft {}
+  for index, line in text.trim_prefix("\u{feff}").lines() {
+    draft.read(Entry.of(line) else continue, index + 1) catch mistake {
+      fail Refusal { line: index + 1, message: mistake.message }
+    }
+  }
+
+  pallet = draft.pallet else fail Refusal { line: none, message: "the plan has no pallet line" }
+  storage = draft.storage else fail Refusal { line: none, message: "the plan has no storage line" }
+  if draft.patterns.is_empty() {
+    fail Refusal { line: none, message: "the plan has no pattern" }
+  }
+
+  Plan { pallet, storage, patterns: draft.patterns.map(pattern => pattern.finished()) }
+}
+
+fn Draft.read(edit self, take entry: Entry, line: Int) {
+  match entry.keyword {
+    "pallet" => {
+      if @pallet is not none { fail Mistake { message: "there's already a pallet line" } }
+      @pallet = read_pallet(edit entry)
+    }
+    "storage" => {
+      if @storage is not none { fail Mistake { message: "there's already a storage line" } }
+      @storage = read_storage(edit entry)
+    }
+    "carton" => {
+      carton = read_carton(edit entry)
+      if @cartons.has(carton.name) {
+        fail Mistake { message: "there's already a carton named {carton.name}" }
+      }
+
+      @cartons[carton.name] = copy carton
+    }
+    "pattern" => {
+      name = entry.name()
+      if @patterns.any(pattern => pattern.name == name) {
+        fail Mistake { message: "there's already a pattern named {name}" }
+      }
+
+      @patterns.push(DraftPattern { line, name })
+    }
+    "tier" => {
+      edit pattern = @patterns.last()
+        else fail Mistake { message: "tier needs a pattern line above it" }
+      pattern.tiers.push(DraftTier { line })
+    }
+    "place" => for placement in read_placements(edit entry, @cartons) { @place(placement) }
+    else => fail Mistake {
+      message: "a line starts with pallet, storage, carton, pattern, tier or place, not {entry.keyword}",
+    }
+  }
+
+  entry.finish()
+}
+
+fn read_pallet(edit entry: Entry) -> Pallet {
+  Pallet {
+    length: entry.length("length"),
+    width: entry.length("width"),
+    max_height: entry.length("max-height"),
+    max_load: if entry.has("max-load") { entry.weight("max-load") } else { none },
+  }
+}
+
+fn read_storage(edit entry: Entry) -> Storage {
+  humidity = entry.whole("humidity", 0, 100, "percent")
+  if not entry.has("safety") { return Storage { humidity } }
+  Storage { humidity, safety: entry.decimal<Hundredths>("safety", 1, 100, "1 to 100") }
+}
+
+fn read_carton(edit entry: Entry) -> Carton {
+  Carton {
+    name: entry.name(),
+    length: entry.length("length"),
+    width: entry.length("width"),
+    height: entry.length("height"),
+    weight: entry.weight("weight"),
+    strength: entry.weight("strength"),
+    books: entry.whole("books", 0, layout.max_books),
+  }
+}
+
+// One carton, or a grid of them with `columns` along x and `rows` along y.
+fn read_placements(edit entry: Entry, cartons: Map<Text, Carton>) -> List<Placement> {
+  name = entry.name()
+  carton = cartons.get(name)
+    else fail Mistake { message: "no carton named {name} is described above" }
+  first = Placement {
+    carton,
+    x: entry.position("x"),
+    y: entry.position("y"),
+    is_turned: entry.flag("turned"),
+  }
+
+  columns = if entry.has("columns") { entry.whole("columns", 1, max_repeats) } else { 1 }
+  rows = if entry.has("rows") { entry.whole("rows", 1, max_repeats) } else { 1 }
+  gap = if entry.has("gap") { entry.whole("gap", 0, max_length, "mm") } else { 0 }
+
+  // A misspelled `turned` should be reported as that, and not as the overlap that it causes.
+  entry.finish()
+
+  outline = first.footprint()
+  var placements = List<Placement>()
+  for row in 0..rows {
+    for column in 0..columns {
+      x = grid_position(first.x + column * (outline.right - outline.left + gap))
+      y = grid_position(first.y + row * (outline.back - outline.front + gap))
+      placements.push(Placement { ..first, x, y })
+    }
+  }
+
+  placements
+}
+
+fn grid_position(distance: Int) -> Position {
+  Position.of(distance) else fail Mistake { message: "the cartons reach past {max_length} mm" }
+}
+
+fn Draft.place(edit self, placement: Placement) {
+  needs_tier = Mistake { message: "place needs a tier line above it, in the same pattern" }
+  edit pattern = @patterns.last() else fail needs_tier
+  edit current = pattern.tiers.last() else fail needs_tier
+  if edit current.tier is some(tier) {
+    tier.add(placement) catch clash {
+      fail Mistake {
+        message: match clash {
+          :overlaps(other) => "{placement} overlaps {other}"
+          :other_height(height) => "{placement} is {placement.carton.height} mm high, but the rest of its tier is {height} mm"
+        },
+      }
+    }
+  } else {
+    current.tier = Tier(placement)
+  }
+}
+
+fn DraftPattern.finished(self) -> Pattern {
+  tiers = @tiers.map(draft => draft.tier
+    else fail Refusal { line: draft.line, message: "the tier has no cartons" })
+  if tiers.is_empty() {
+    fail Refusal { line: @line, message: "pattern {@name} has no tiers" }
+  }
+
+  Pattern { name: @name, tiers }
+}

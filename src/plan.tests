@@ -1,0 +1,88 @@
+import ./samples { novels, place }
+
+const heading = """
+  pallet length=1200 width=1000 max-height=1800 max-load=900.5
+  storage humidity=80 safety=1.5
+  carton novels length=400 width=300 height=200 weight=10 strength=100 books=24
+
+  """
+
+// Returns why the lines are refused. They start at line 4, after the heading.
+fn refusal(lines: Str) -> Text {
+  _ = parse(heading + lines) catch e { return "{e.line else 0}: {e.message}" }
+  "accepted"
+}
+
+test "reads every kind of line" {
+  found = parse(heading + "pattern a\ntier\nplace novels x=-5 y=7\ntier\nplace novels x=0 y=0")
+  expect found.pallet == Pallet { length: 1200, width: 1000, max_height: 1800, max_load: 900_500 }
+  expect found.storage == Storage { humidity: 80, safety: 1.5 }
+  expect found.patterns[0].tiers.map(tier => tier.placements) == [[place(-5, 7)], [place(0, 0)]]
+}
+
+test "lays a grid of turned cartons with gaps" {
+  found = parse(heading + "pattern a\ntier\nplace novels x=5 y=0 turned columns=2 rows=2 gap=10")
+  expect found.patterns[0].tiers[0].placements
+    == [(5, 0), (315, 0), (5, 410), (315, 410)].map(((x, y)) => Placement {
+      carton: novels,
+      x: Position(x),
+      y: Position(y),
+      is_turned: true,
+    })
+}
+
+test "reads a file that was saved on Windows" {
+  text = heading + "pattern a\ntier\nplace novels x=0 y=0\n"
+  expect parse("\u{feff}" + text.replace("\n", "\r\n")) == parse(text)
+}
+
+test "refuses cartons that overlap, or differ in height, within a tier" {
+  expect refusal("pattern a\ntier\nplace novels x=0 y=0 columns=3\nplace novels x=900 y=299")
+    == "7: novels at (900, 299) overlaps novels at (800, 0)"
+  atlases = "carton atlases length=400 width=300 height=90 weight=10 strength=100 books=4\n"
+  expect refusal(atlases + "pattern a\ntier\nplace novels x=0 y=0\nplace atlases x=400 y=0")
+    == "8: atlases at (400, 0) is 90 mm high, but the rest of its tier is 200 mm"
+}
+
+test "refuses a plan with a part missing" {
+  expect parse("") fails Refusal { line: none, message: "the plan has no pallet line" }
+  expect parse(heading.lines()[0]) fails Refusal {
+    line: none,
+    message: "the plan has no storage line",
+  }
+
+  expect refusal("") == "0: the plan has no pattern"
+  expect refusal("pattern a") == "4: pattern a has no tiers"
+  expect refusal("pattern a\ntier\ntier\nplace novels x=0 y=0") == "5: the tier has no cartons"
+  expect refusal("tier") == "4: tier needs a pattern line above it"
+  expect refusal("pattern a\ntier\nplace novels x=0 y=0\npattern b\nplace novels x=400 y=0")
+    == "8: place needs a tier line above it, in the same pattern"
+  expect refusal("pattern a\ntier\nplace poems x=0 y=0")
+    == "6: no carton named poems is described above"
+}
+
+test "refuses a part that's given twice" {
+  expect refusal(heading.lines()[0]) == "4: there's already a pallet line"
+  expect refusal(heading.lines()[1]) == "4: there's already a storage line"
+  expect refusal(heading.lines()[2]) == "4: there's already a carton named novels"
+  expect refusal("pattern a\npattern a") == "5: there's already a pattern named a"
+}
+
+test "refuses unknown words and numbers out of range" {
+  expect refusal("layer")
+    == "4: a line starts with pallet, storage, carton, pattern, tier or place, not layer"
+  expect refusal("pattern a\ntier\nplace novels x=0 y=0\nplace novels x=-300 y=0 turnd")
+    == "7: place has an unknown or repeated word: turnd"
+  expect refusal("pattern a\ntier\nplace novels x=0 y=0 columns=27")
+    == "6: the cartons reach past 10000 mm"
+  expect parse("storage humidity=101") fails Refusal { line: some(1), .. }
+  expect parse("storage humidity=80 safety=0.99") fails Refusal { line: some(1), .. }
+}
+
+test "a damaged plan is read or refused, without a panic" (position: u16, new_byte: u8?) {
+  var input =
+    (heading + "pattern a\ntier\nplace novels x=0 y=0 columns=2 rows=2 gap=5 turned").into_bytes()
+  index = Int(position) % input.size
+  if new_byte is some(byte) { input[index] = byte } else { input.truncate(index) }
+  _ = parse(input.utf8_lossy()) catch _ { return }
+}
