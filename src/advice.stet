@@ -148,3 +148,5 @@ pub fn advise(pallet: Pallet, storage: Storage, pattern: Pattern) -> Advice {
     tiers += 1
   }
 }
+
+pub fn Advice.is_usable(self) -> Bool { self is :stack(best) and best.tiers > 0 }

@@ -1,6 +1,6 @@
 // One line of a plan, such as `place novels x=0 y=300 turned`. Each word is taken out as it's read,
 // so that a misspelled or repeated one is left over and can be refused.
-import ./units { Grams, Length, Position, max_grams, max_length }
+import ./units { Grams, Kilograms, Length, Position, max_grams, max_length }
 
 pub data Mistake { message: Text }
 
@@ -51,8 +51,6 @@ pub fn Entry.decimal<D: Decimal>(edit self, key: Str, low: D, high: D, expected:
   if D.read(@value(key)) is some(number) and low <= number <= high { return number }
   fail Mistake { message: "{key} must be from {expected}, with at most {D.places} decimal places" }
 }
-
-type Kilograms = Decimal(3)
 
 // Reads kilograms.
 pub fn Entry.weight(edit self, key: Str) -> Grams {

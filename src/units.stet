@@ -9,3 +9,6 @@ pub type Grams = Int where 1 <= it <= max_grams
 
 // A distance from the pallet's corner. It's negative for a carton that hangs over that side.
 pub type Position = Int where -max_length <= it <= max_length
+
+// Weights as staff write and read them. Its units are grams.
+pub type Kilograms = Decimal(3)

@@ -1,0 +1,103 @@
+// Puts the advice into words. Tiers are numbered from 1, at the bottom.
+import unicode
+import ./advice { Advice, Recommendation }
+import ./layout { Pallet, Pattern }
+import ./loads { Load }
+import ./stack { Block }
+import ./storage { Storage, permille_kept }
+import ./support { Unsupported }
+import ./units { Kilograms }
+
+pub fn conditions(pallet: Pallet, storage: Storage) -> List<Text> {
+  load_limit = if pallet.max_load is some(grams) { " and {exact_kg(grams)}" } else { "" }
+  kept = F64(permille_kept(storage.humidity)) / 10.0
+  safety = storage.safety.text().without_trailing_zeros()
+  [
+    "Pallet {pallet.length} x {pallet.width} mm, loaded to at most {pallet.max_height} mm{load_limit}.",
+    "At {storage.humidity}% humidity, cartons keep {kept}% of their strength. The safety factor is {safety}.",
+  ]
+}
+
+// `listed` is how many of the most loaded cartons to show.
+pub fn verdict(pattern: Pattern, advice: Advice, storage: Storage, listed: Int) -> List<Text> {
+  match advice {
+    :unsupported(carton) => [
+      "Pattern {pattern.name}: FAILS",
+      "  {why_unsupported(pattern, carton)}",
+    ]
+    :stack(best) if best.tiers == 0 => [
+      "Pattern {pattern.name}: FAILS",
+      "  {why_no_more(best, storage)}",
+    ]
+    :stack(best) => summary(pattern, best, storage) + most_loaded(best.loads, storage, listed)
+  }
+}
+
+fn why_unsupported(pattern: Pattern, carton: Unsupported) -> Text {
+  place = if carton.level == pattern.tiers.size {
+    "tier {carton.level + 1}, where the pattern starts again,"
+  } else {
+    "tier {carton.level + 1}"
+  }
+
+  "In {place} the center of weight of {carton.placement} isn't inside its supports."
+}
+
+fn summary(pattern: Pattern, best: Recommendation, storage: Storage) -> List<Text> {
+  totals = best.totals
+  [
+    "Pattern {pattern.name}: {best.tiers.with_noun("tier", "tiers")}, {totals.books.with_noun("book", "books")}",
+    "  {totals.cartons.with_noun("carton", "cartons")}, {totals.height} mm high, {exact_kg(totals.weight)}.",
+    "  {why_no_more(best, storage)}",
+  ]
+}
+
+fn why_no_more(best: Recommendation, storage: Storage) -> Text {
+  harm = match best.obstacle {
+    :too_tall(height) => "make it {height} mm high, which is over the limit"
+    :too_heavy(grams) => "make it weigh {exact_kg(grams)}, which is over the limit"
+    :crushes(load) => "crush {located(load.block)}: {exact_kg(load.effective)} effective, "
+      + "{exact_kg(advice.allowed_load(storage, load))} allowed"
+    :tips(block) => "tip over {located(block)}"
+    :unsettled => "leave it too near to tipping for its loads to be worked out"
+  }
+
+  "Tier {best.tiers + 1} would {harm}."
+}
+
+fn most_loaded(loads: [Load], storage: Storage, listed: Int) -> List<Text> {
+  ranked =
+    loads.filter(load => load.effective > 0).sorted_by(load => -advice.share_of_strength(load))
+  if ranked.is_empty() { return [] }
+
+  var rows: List<List<Text>> = [
+    ["most loaded", "tier", "carries kg", "effective kg", "allowed kg", "used"],
+  ]
+  for load in ranked.first_items(listed) {
+    allowed = advice.allowed_load(storage, load)
+    rows.push([
+      "{load.block.placement}",
+      "{load.block.level + 1}",
+      rounded_kg(load.carried),
+      rounded_kg(load.effective),
+      rounded_kg(allowed),
+      "{(100 * load.effective).ceil_div(allowed)}%",
+    ])
+  }
+
+  indented_table(rows, [:left, :right, :right, :right, :right, :right])
+}
+
+fn indented_table(rows: [List<Text>], alignments: [unicode.Align]) -> List<Text> {
+  var lines: List<Text> = [""]
+  for line in unicode.format_table(rows, alignments).lines() { lines.push("  {line}") }
+  lines
+}
+
+fn located(block: Block) -> Text { "{block.placement} in tier {block.level + 1}" }
+
+fn exact_kg(grams: Int) -> Text {
+  "{Kilograms.units(grams).text().without_trailing_zeros()} kg"
+}
+
+fn rounded_kg(grams: Int) -> Text { (F64(grams) / 1000.0).to_fixed(1) }
