@@ -51,6 +51,14 @@ fn add_up(pattern: Pattern, tiers: Size) -> Totals {
   totals
 }
 
+fn tiers_that_fit(pallet: Pallet, pattern: Pattern) -> Size {
+  claim height_of(pattern, result) <= pallet.max_height < height_of(pattern, result + 1)
+
+  var tiers: Size = 0
+  while add_up(pattern, tiers + 1).height <= pallet.max_height { tiers += 1 }
+  tiers
+}
+
 // Storage weakens every carton alike, so this ranks cartons by how near they are to crushing.
 pub fn share_of_strength(load: Load) -> F64 {
   F64(load.effective) / F64(load.block.placement.carton.strength)
@@ -104,8 +112,10 @@ fn assess(pallet: Pallet, storage: Storage, pattern: Pattern, tiers: Size) -> As
 // A pallet is built a tier at a time, so the search stops at the first stack that's unsafe, even if
 // a further tier would have steadied it. The height limit ends the search if nothing else does.
 pub fn advise(pallet: Pallet, storage: Storage, pattern: Pattern) -> Advice {
-  claim if result is :stack(_) {
-    every level in 0..=pattern.tiers.size { support.is_level_supported(pallet, pattern, level) }
+  claim if result is :stack(best) {
+    every level in 0..max(best.tiers, pattern.tiers.size) {
+      support.is_level_supported(pallet, pattern, level)
+    }
   }
 
   claim if result is :stack(best) {
@@ -129,10 +139,16 @@ pub fn advise(pallet: Pallet, storage: Storage, pattern: Pattern) -> Advice {
     every load in best.loads { load.effective <= load.block.placement.carton.strength }
   }
 
-  if support.find_unsupported(pallet, pattern) is some(carton) { return :unsupported(carton) }
+  // Every tier that staff listed has to be supported, and so do the repeats that there's room for.
+  room = tiers_that_fit(pallet, pattern)
+  if support.find_unsupported(pallet, pattern, max(room, pattern.tiers.size)) is some(carton) {
+    return :unsupported(carton)
+  }
 
   var tiers: Size = 0, safe_loads = List<Load>()
   loop {
+    invariant tiers <= room
+
     match take assess(pallet, storage, pattern, tiers + 1) {
       :safe(found) => safe_loads = found
       :unsafe(obstacle) => {

@@ -60,6 +60,14 @@ test "an unsupported carton fails the pattern, even above the height limit" {
   expect advise(pallet, dry, pattern_of([[place(0, 0)], [place(200, 0)]])) is :unsupported(_)
 }
 
+test "a pattern only has to stand on itself if there's room to repeat it" {
+  bridge = pattern_of([[place(0, 0), place(500, 0)], [place(250, 0)]])
+  expect advise(Pallet { ..roomy_pallet, max_height: 599 }, dry, bridge)
+    is :stack(Recommendation { tiers: 2, .. })
+  expect advise(Pallet { ..roomy_pallet, max_height: 600 }, dry, bridge)
+    is :unsupported(Unsupported { level: 2, .. })
+}
+
 test "damper storage never gives more tiers, and the books add up" (
   seed: u32,
   a: Humidity,

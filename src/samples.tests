@@ -39,7 +39,7 @@ pub fn random_pattern(edit rng: random.Rng) -> Pattern {
     var tiers = List<List<Placement>>()
     for _ in 0..rng.between(1, 4) { tiers.push(random_tier(edit rng)) }
     pattern = pattern_of(tiers)
-    if support.find_unsupported(roomy_pallet, pattern) is none { return pattern }
+    if support.find_unsupported(roomy_pallet, pattern, tiers.size + 1) is none { return pattern }
   }
 }
 

@@ -117,14 +117,13 @@ pub spec fn is_level_supported(pallet: Pallet, pattern: Pattern, level: Size) ->
   }
 }
 
-// The lowest carton whose center is outside its supports. The last level that's tried is the
-// pattern's first tier on top of its last, after which the levels repeat.
-pub fn find_unsupported(pallet: Pallet, pattern: Pattern) -> Unsupported? {
+// The lowest carton whose center is outside its supports, in a stack of that many tiers.
+pub fn find_unsupported(pallet: Pallet, pattern: Pattern, tiers: Size) -> Unsupported? {
   claim if result is none {
-    every level in 0..=pattern.tiers.size { is_level_supported(pallet, pattern, level) }
+    every level in 0..tiers { is_level_supported(pallet, pattern, level) }
   }
 
-  for level in 0..=pattern.tiers.size {
+  for level in 0..tiers {
     supports = supports_under(pallet, pattern, level)
     for placement in pattern.tier_at(level).placements {
       if not is_supported(placement.footprint(), supports) {

@@ -18,12 +18,14 @@ test "supports on two neighboring sides don't hold the center" {
 
 test "the first tier has to stand on the last when the pattern repeats" {
   pattern = pattern_of([[place(0, 0)], [place(150, 0)], [place(300, 0)]])
-  expect find_unsupported(roomy_pallet, pattern) == Unsupported { level: 3, placement: place(0, 0) }
+  expect find_unsupported(roomy_pallet, pattern, 3) is none
+  expect find_unsupported(roomy_pallet, pattern, 4)
+    == Unsupported { level: 3, placement: place(0, 0) }
 }
 
 test "one carton that's off the pallet fails the pattern" {
-  expect find_unsupported(roomy_pallet, pattern_of([[place(0, 0), place(999, 0)]])) is none
-  expect find_unsupported(roomy_pallet, pattern_of([[place(0, 0), place(1000, 0)]]))
+  expect find_unsupported(roomy_pallet, pattern_of([[place(0, 0), place(999, 0)]]), 1) is none
+  expect find_unsupported(roomy_pallet, pattern_of([[place(0, 0), place(1000, 0)]]), 1)
     == Unsupported { level: 0, placement: place(1000, 0) }
 }
 
