@@ -12,6 +12,7 @@ import ./report
 data Options {
   file: cli.FileOrDash,  // the plan, or - for standard input
   top: Count = 5,        // how many of the most loaded cartons to list
+  paths: Bool,           // also list the weight that each carton passes to each one below it
 }
 
 type Count = Int where it >= 1
@@ -32,6 +33,9 @@ fn print_report(given: Plan, options: Options) -> Bool {
     if not found.is_usable() { is_all_usable = false }
     print_lines([""])
     print_lines(report.verdict(pattern, found, given.storage, options.top))
+    if options.paths and found is :stack(best) and best.tiers > 0 {
+      print_lines(report.load_paths(best.loads))
+    }
   }
 
   is_all_usable

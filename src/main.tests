@@ -41,6 +41,21 @@ test "reports the tallest safe stack and its most loaded cartons" with scenarios
   })
 }
 
+test "lists the paths that weight takes down to the pallet" with scenarios {
+  bridge =
+    "pattern bridge\ntier\nplace novels x=0 y=0 columns=2 gap=100\ntier\nplace novels x=250 y=0\n"
+  expected = """
+      load path           tier  carries kg  passes kg  onto
+      novels at (250, 0)     2         0.0        5.0  novels at (0, 0)
+                                                  5.0  novels at (500, 0)
+      novels at (0, 0)       1         5.0       15.0  the pallet
+      novels at (500, 0)     1         5.0       15.0  the pallet
+    """
+  with_tool(() => {
+    expect outcome(heading.replace("=1800", "=400") + bridge, "--paths").1.ends_with(expected)
+  })
+}
+
 test "a failed pattern doesn't stop the others" with scenarios {
   with_tool(() => {
     (code, text) = outcome(heading + "pattern off\ntier\nplace novels x=-200 y=0\n" + column)

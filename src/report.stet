@@ -88,6 +88,25 @@ fn most_loaded(loads: [Load], storage: Storage, listed: Int) -> List<Text> {
   indented_table(rows, [:left, :right, :right, :right, :right, :right])
 }
 
+// Every carton from the top tier down, with the weight that it passes to each of its supports.
+pub fn load_paths(loads: [Load]) -> List<Text> {
+  var rows: List<List<Text>> = [["load path", "tier", "carries kg", "passes kg", "onto"]]
+  for load in loads.sorted_by(load => -load.block.level) {
+    for at, share in load.shares {
+      carton: List<Text> = if at > 0 {
+        ["", "", ""]
+      } else {
+        ["{load.block.placement}", "{load.block.level + 1}", rounded_kg(load.carried)]
+      }
+
+      onto = if share.onto is some(block) { "{block.placement}" } else { "the pallet" }
+      rows.push(carton + [rounded_kg(share.grams), onto])
+    }
+  }
+
+  indented_table(rows, [:left, :right, :right, :right, :left])
+}
+
 fn indented_table(rows: [List<Text>], alignments: [unicode.Align]) -> List<Text> {
   var lines: List<Text> = [""]
   for line in unicode.format_table(rows, alignments).lines() { lines.push("  {line}") }
