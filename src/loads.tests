@@ -1,5 +1,5 @@
 import random
-import ./layout { Carton, Placement }
+import ./layout { Carton, Pallet, Placement }
 import ./samples { novels, pattern_of, place, random_pattern, roomy_pallet }
 
 // Each carton's carried and effective loads, with each tier of the pattern used once.
@@ -43,5 +43,18 @@ test "no weight is lost or made on the way down" (seed: u32) {
     received = shares.filter(share => share.onto == load.block)
     expect 2 * (received.sum(share => share.grams) - load.carried).abs() <= received.size + 1
     expect load.effective >= load.carried and load.shares.all(share => share.grams >= 0)
+  }
+}
+
+test "swapping x and y changes no load" (seed: u32) {
+  var rng = random.new(seed)
+  tiers = random_pattern(edit rng).tiers.map(tier => tier.placements)
+  swapped = tiers.map(tier => tier.map(it => Placement { ..it, x: it.y, y: it.x, is_turned: true }))
+  pallet = Pallet { ..roomy_pallet, length: roomy_pallet.width, width: roomy_pallet.length }
+
+  found = solve(Stack(roomy_pallet, pattern_of(tiers), 4)) catch :tips(_) { return }
+  for at, load in solve(Stack(pallet, pattern_of(swapped), 4)) {
+    expect (load.carried - found[at].carried).abs() <= 1
+    expect (load.effective - found[at].effective).abs() <= 1
   }
 }
