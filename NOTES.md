@@ -12,6 +12,8 @@ SPEC.md leaves these open. Each says what the program does until the owner decid
   its supports. A center exactly on that outline fails.
 - **May a tier mix carton heights?** No, it's refused. Which cartons the next tier would touch depends
   on how far they give, and staff don't enter that.
+- **Are some cartons stiffer than others?** Staff enter no stiffness, so every contact is equally
+  springy per square millimeter, and a strong carton draws no more load than a weak one.
 - **Do the gaps between deck boards count?** No. The deck is taken to be flat and solid.
 
 ## Rules that must always hold
@@ -19,7 +21,22 @@ SPEC.md leaves these open. Each says what the program does until the owner decid
 2. A carton whose center of weight lies outside its supports fails the pattern.
 3. No carton in a recommended stack bears more than its strength in damp storage, either when the
    stack is finished or after any tier on the way up.
-4. The recommended stack is the tallest safe one that keeps to the pallet's height and load limits.
+4. The recommended stack is the tallest that can be built safely within the pallet's limits.
 5. Supports only push, and no weight is lost: each carton passes down its own weight and all it carries.
 6. The stated number of books is the exact sum over the cartons in the recommended tiers.
 7. Damper storage never makes a carton stronger.
+
+## Other rules
+- A carton's center of weight is its geometric center.
+- A carton rests only on the tier just below it, and its neighbors give it no support from the side.
+- Every listed tier has to be supported. A repeat only has to be if it fits under the height limit.
+- Cartons that each stand but would tip together limit the stack's height, and don't fail the pattern.
+- A stack so near to tipping that its loads can't be worked out counts as unsafe, and the report says so.
+- The search stops at the first unsafe stack, even if another tier on top would steady it.
+- A pattern also fails if not even one tier is safe and within the pallet's limits.
+- One mistake, such as an overlap, refuses the whole plan. A failed pattern doesn't stop the others.
+- A carton's own weight doesn't count against its strength.
+- Loads are rounded to the nearest gram and allowed loads down to one. A load equal to the allowed
+  load is safe.
+- "Most loaded" ranks by the share of the allowed load that's used, which is shown rounded up. Ties go
+  to the lower tier and then to the plan's order. Cartons that carry nothing aren't listed.
