@@ -29,6 +29,60 @@ test "a carton across a gap bears its load on less of its floor" {
     == [(10_000, 10_000), (10_000, 10_000), (10_000, 20_000), (0, 0)]
 }
 
+const small = Carton { ..novels, length: 100, width: 100 }
+
+test "a small carton on a lid presses as hard as a full load many times its weight" {
+  // It covers a twelfth of the lid.
+  expect figures([[place(0, 0)], [place(150, 100, small)]])[0] == (10_000, 120_000)
+}
+
+test "a lid is judged under the carton that presses hardest, wherever that one is listed" {
+  var on_lid = [place(0, 100, small), place(300, 100, small)].list()
+  on_lid.insert(each(0..3), place(150, 100, Carton { ..small, weight: 30_000 }))
+  expect figures([[place(0, 0)], on_lid])[0] == (50_000, 360_000)
+}
+
+test "a floor is judged on the support that presses hardest, wherever that one is listed" {
+  // By the lever rule, the nearer ledge takes 66.5% of the load, on 1 mm of 400. The carton's tilt
+  // adds a little at the ledge's outer edge.
+  ledge = Carton { ..novels, length: 1 }
+  var ledges = [place(99, 0, ledge), place(399, 0, ledge)].list()
+  if each(false, true) { ledges.reverse() }
+  (carried, effective) = figures([ledges, [place(0, 0)], [place(0, 0)]])[2]
+  expect carried == 10_000 and 2_660_000 <= effective <= 2_663_000
+}
+
+// README.md's definition, worked out for one carton at a time.
+fn effective_load_model(stack: Stack, squeezes: [contact.Plane], block: Size) -> F64 {
+  var carried = 0.0, on_top = 0.0, underneath = 0.0
+  for at, patch in stack.patches {
+    (area, squeeze) = (patch.area, squeezes[at])
+    peak = squeeze.z
+      + squeeze.x.abs() * F64(area.right - area.left) / 2.0
+      + squeeze.y.abs() * F64(area.back - area.front) / 2.0
+    if patch.upper == block { underneath = max(underneath, peak) }
+    if patch.lower == block {
+      on_top = max(on_top, peak)
+      carried += contact.push(area, squeeze).z
+    }
+  }
+
+  carton = stack.blocks[block].placement.carton
+  carried_part = carried / (carried + F64(carton.weight))
+  max(on_top, underneath * carried_part) * F64(carton.length * carton.width)
+}
+
+test "each effective load matches the worst point of its carton's top or bottom" (seed: u32) {
+  var rng = random.new(seed)
+  stack = Stack(roomy_pallet, random_pattern(edit rng), rng.between(2, 8))
+  squeezes = balance.settle(stack) catch :tips(_) { return }
+  for at, load in solve(stack) {
+    // It's rounded to a gram, and the forces only balance to a billionth.
+    expected = effective_load_model(stack, squeezes, at)
+    expect F64(load.effective).is_near(expected, 0.5 + 1e-8 * expected)
+  }
+}
+
 test "no weight is lost or made on the way down" (seed: u32) {
   var rng = random.new(seed)
   stack = Stack(roomy_pallet, random_pattern(edit rng), rng.between(1, 8))
