@@ -16,8 +16,34 @@ type Permille = Int where 0 <= it <= 1000
 // The strength that corrugated board keeps at 50%, 55% and so on, up to 100% humidity.
 const kept_at_steps: [Permille; 11] = [1000, 960, 910, 860, 810, 750, 680, 600, 480, 290, 150]
 
+// The table as README.md gives it. It's kept apart from the code's, so that a slip in either shows.
+spec fn published_percent(humidity: Int) -> Int {
+  match humidity {
+    55 => 96
+    60 => 91
+    65 => 86
+    70 => 81
+    75 => 75
+    80 => 68
+    85 => 60
+    90 => 48
+    95 => 29
+    100 => 15
+    else => 100
+  }
+}
+
+// The columns on either side count for as much as the humidity is near to them.
+spec fn published_permille(humidity: Int) -> Int {
+  past = humidity % 5
+  2 * (
+    (5 - past) * published_percent(humidity - past) + past * published_percent(humidity - past + 5)
+  )
+}
+
 // Follows a straight line between the table's steps.
 pub fn permille_kept(humidity: Humidity) -> Permille {
+  claim result == published_permille(humidity)
   claim (result == 1000) == (humidity <= 50)
 
   if humidity <= 50 { return 1000 }
@@ -29,6 +55,11 @@ pub fn permille_kept(humidity: Humidity) -> Permille {
 // The most that a carton may bear, rounded down to a gram.
 pub fn Storage.allowed_load(self, strength: Grams) -> Int {
   claim 0 <= result <= strength
+
+  // It's the last whole gram that, times the safety factor, is within the damp strength.
+  claim result * @safety.units * 10
+    <= strength * published_permille(@humidity)
+    < (result + 1) * @safety.units * 10
 
   strength * permille_kept(@humidity) / (10 * @safety.units)
 }
