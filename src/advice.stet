@@ -59,9 +59,9 @@ fn tiers_that_fit(pallet: Pallet, pattern: Pattern) -> Size {
   tiers
 }
 
-// Storage weakens every carton alike, so this ranks cartons by how near they are to crushing.
-pub fn share_of_strength(load: Load) -> F64 {
-  F64(load.effective) / F64(load.block.placement.carton.strength)
+// How near a loaded carton is to crushing. It's infinite for one that's allowed no load at all.
+pub fn share_used(storage: Storage, load: Load) -> F64 {
+  F64(load.effective) / F64(allowed_load(storage, load))
 }
 
 pub fn allowed_load(storage: Storage, load: Load) -> Int {
@@ -102,7 +102,7 @@ fn assess(pallet: Pallet, storage: Storage, pattern: Pattern, tiers: Size) -> As
   }
 
   crushed = found.filter(load => load.effective > allowed_load(storage, load))
-  if crushed.max_by(share_of_strength) is some(worst) {
+  if crushed.max_by(load => share_used(storage, load)) is some(worst) {
     :unsafe(:crushes(worst))
   } else {
     :safe(found)

@@ -67,7 +67,7 @@ fn why_no_more(best: Recommendation, storage: Storage) -> Text {
 
 fn most_loaded(loads: [Load], storage: Storage, listed: Int) -> List<Text> {
   ranked =
-    loads.filter(load => load.effective > 0).sorted_by(load => -advice.share_of_strength(load))
+    loads.filter(load => load.effective > 0).sorted_by(load => -advice.share_used(storage, load))
   if ranked.is_empty() { return [] }
 
   var rows: List<List<Text>> = [

@@ -1,0 +1,81 @@
+import random
+import ./layout { Carton, Placement }
+import ./samples { novels, pattern_of, place, random_pattern, roomy_pallet }
+import ./storage { Humidity }
+import ./units { Grams }
+
+const dry = Storage { humidity: 50 }
+
+// The verdict's lines, with single spaces between their words.
+fn verdict_on(pallet: Pallet, storage: Storage, pattern: Pattern, listed: Int = 5) -> List<Text> {
+  verdict(pattern, advice.advise(pallet, storage, pattern), storage, listed)
+    .map(line => line.words().list().join(" "))
+}
+
+// Two tiers of separate piles, each given as the strength of its lower carton and the weight on it.
+fn piles(storage: Storage, figures: [(Grams, Grams)]) -> List<Text> {
+  var lower = List<Placement>(), upper = List<Placement>()
+  for at, (strength, weight) in figures {
+    lower.push(place(400 * at, 0, Carton { ..novels, strength }))
+    upper.push(place(400 * at, 0, Carton { ..novels, weight }))
+  }
+
+  verdict_on(Pallet { ..roomy_pallet, max_height: 400 }, storage, pattern_of([lower, upper]))
+}
+
+test "a weak carton with a light load can be the most loaded" {
+  expect piles(dry, [(200_000, 50_000), (20_000, 10_000), (100_000, 30_000)])[5..] == [
+    "novels at (400, 0) 1 10.0 10.0 20.0 50%",
+    "novels at (800, 0) 1 30.0 30.0 100.0 30%",
+    "novels at (0, 0) 1 50.0 50.0 200.0 25%",
+  ]
+}
+
+test "the carton that's said to crush is the one that's furthest past its allowed load" {
+  expect piles(dry, [(40_000, 50_000), (5000, 10_000), (20_000, 30_000)])[2]
+    == "Tier 2 would crush novels at (400, 0) in tier 1: 10 kg effective, 5 kg allowed."
+}
+
+test "a carton that's allowed no load is further gone than any other" {
+  expect piles(Storage { humidity: 80 }, [(1000, 90_000), (1, 1)])[2]
+    == "Tier 2 would crush novels at (400, 0) in tier 1: 0.001 kg effective, 0 kg allowed."
+}
+
+test "cartons rank by their allowed loads, which are rounded, and not by their dry strengths" {
+  // Each bears 34% of its dry strength, but only the second has its allowed load rounded down.
+  expect piles(Storage { humidity: 80, safety: 1.5 }, [(300_000, 102_000), (100_000, 34_000)])[5..]
+    == ["novels at (400, 0) 1 34.0 34.0 45.3 76%", "novels at (0, 0) 1 102.0 102.0 136.0 75%"]
+}
+
+test "ties go to the lower tier, and then to the plan's order" {
+  weak = Carton { ..novels, strength: 50_000 }
+  pattern = pattern_of([[place(400, 0), place(0, 0)], [place(0, 0, weak), place(400, 0, weak)]])
+  expect verdict_on(Pallet { ..roomy_pallet, max_height: 600 }, dry, pattern)[5..] == [
+    "novels at (400, 0) 1 20.0 20.0 100.0 20%",
+    "novels at (0, 0) 1 20.0 20.0 100.0 20%",
+    "novels at (0, 0) 2 10.0 10.0 50.0 20%",
+    "novels at (400, 0) 2 10.0 10.0 50.0 20%",
+  ]
+}
+
+fn uses_as_much(storage: Storage, load: Load, other: Load) -> Bool {
+  load.effective * storage.allowed_load(other.block.placement.carton.strength)
+    >= other.effective * storage.allowed_load(load.block.placement.carton.strength)
+}
+
+test "lists the cartons that use most of their allowed loads" (seed: u32, humidity: Humidity) {
+  var rng = random.new(seed)
+  (pallet, pattern) = (Pallet { ..roomy_pallet, max_height: 900 }, random_pattern(edit rng))
+  (storage, listed) = (Storage { humidity, safety: 1.5 }, rng.between(1, 12))
+  :stack(best) = advice.advise(pallet, storage, pattern) else panic("the pattern is supported")
+
+  // Each row should have the worst carton that's left.
+  var left = best.loads.filter(load => load.effective > 0)
+  rows = verdict_on(pallet, storage, pattern, listed).last_items(min(listed, left.size))
+  for row in rows {
+    at = left.find_where(load => left.all(other => uses_as_much(storage, load, other)))
+      else panic("one is the worst")
+    worst = left.remove(at)
+    expect row.starts_with("{worst.block.placement} {worst.block.level + 1} ")
+  }
+}
