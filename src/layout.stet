@@ -24,7 +24,20 @@ pub Placement is Shown {
   fn text(self) -> Text { "{@carton.name} at ({@x}, {@y})" }
 }
 
+// Whether the carton stands on the square millimeter whose front left corner is at (x, y). Claims
+// use this, and the code uses `footprint`.
+pub spec fn Placement.occupies(self, x: Int, y: Int) -> Bool {
+  (along, across) = if @is_turned { (y - @y, x - @x) } else { (x - @x, y - @y) }
+  0 <= along < @carton.length and 0 <= across < @carton.width
+}
+
+pub spec fn Placement.collides_with(self, other: Placement) -> Bool {
+  any x: Int, y: Int { @occupies(x, y) and other.occupies(x, y) }
+}
+
 pub fn Placement.footprint(self) -> Rectangle {
+  claim every x: Int, y: Int { result.covers(x, y) == @occupies(x, y) }
+
   if @is_turned {
     Rectangle.at(@x, @y, @carton.width, @carton.length)
   } else {
@@ -38,20 +51,24 @@ pub type Tier { pub readonly placements: List<Placement> }
   claim every placement in @placements { placement.carton.height == @placements[0].carton.height }
   // No two cartons overlap.
   claim every i in 0..@placements.size, j in 0..i {
-    not @placements[i].footprint().overlaps(@placements[j].footprint())
+    not @placements[i].collides_with(@placements[j])
   }
 
 // Why a carton can't join a tier.
 pub type Clash = overlaps(Placement) | other_height(Length)
 
-pub fn Tier.new(take first: Placement) -> Tier { Tier { placements: [first] } }
+pub fn Tier.new(take first: Placement) -> Tier {
+  claim result.placements == [first]
+
+  Tier { placements: [first] }
+}
 
 pub fn Tier.height(self) -> Length { @placements[0].carton.height }
 
 pub fn Tier.add(edit self, placement: Placement) {
   claim fails
     == (placement.carton.height != (old self).height()
-      or any other in old @placements { placement.footprint().overlaps(other.footprint()) })
+      or any other in old @placements { placement.collides_with(other) })
   claim @placements == if succeeds { old @placements + [placement] } else { old @placements }
 
   footprint = placement.footprint()
@@ -72,4 +89,10 @@ pub fn Pattern.tier_at(self, level: Size) -> read Tier { @tiers[level % @tiers.s
 // The limits are on the cartons alone, without the pallet's own height and weight.
 pub data Pallet { length: Length, width: Length, max_height: Length, max_load: Grams? = none }
 
-pub fn Pallet.deck(self) -> Rectangle { Rectangle.at(0, 0, @length, @width) }
+pub fn Pallet.deck(self) -> Rectangle {
+  claim every x: Int, y: Int {
+    result.covers(x, y) == (0 <= x < @length and 0 <= y < @width)
+  }
+
+  Rectangle.at(0, 0, @length, @width)
+}

@@ -112,7 +112,7 @@ pub fn supports_under(pallet: Pallet, pattern: Pattern, level: Size) -> List<Rec
 pub data Unsupported { level: Size, placement: Placement }
 
 pub spec fn is_level_supported(pallet: Pallet, pattern: Pattern, level: Size) -> Bool {
-  every placement in pattern.tier_at(level).placements {
+  every placement in pattern.tiers[level % pattern.tiers.size].placements {
     cannot_topple(placement.footprint(), supports_under(pallet, pattern, level))
   }
 }
