@@ -32,6 +32,11 @@ spec fn height_of(pattern: Pattern, tiers: Int) -> Int {
     .sum(level => pattern.tiers[level % pattern.tiers.size].placements[0].carton.height)
 }
 
+// Every tier that staff listed has to be supported, and so do the repeats that there's room for.
+spec fn needs_support(pallet: Pallet, pattern: Pattern, level: Int) -> Bool {
+  level < pattern.tiers.size or height_of(pattern, level + 1) <= pallet.max_height
+}
+
 fn add_up(pattern: Pattern, tiers: Size) -> Totals {
   claim result.books == books_in(pattern, tiers)
   claim result.weight == weight_of(pattern, tiers)
@@ -53,6 +58,9 @@ fn add_up(pattern: Pattern, tiers: Size) -> Totals {
 
 fn tiers_that_fit(pallet: Pallet, pattern: Pattern) -> Size {
   claim height_of(pattern, result) <= pallet.max_height < height_of(pattern, result + 1)
+  claim every count: Size {
+    (height_of(pattern, count) <= pallet.max_height) == (count <= result)
+  }
 
   var tiers: Size = 0
   while add_up(pattern, tiers + 1).height <= pallet.max_height { tiers += 1 }
@@ -112,6 +120,17 @@ fn assess(pallet: Pallet, storage: Storage, pattern: Pattern, tiers: Size) -> As
 // A pallet is built a tier at a time, so the search stops at the first stack that's unsafe, even if
 // a further tier would have steadied it. The height limit ends the search if nothing else does.
 pub fn advise(pallet: Pallet, storage: Storage, pattern: Pattern) -> Advice {
+  // A pattern fails as unsupported if a carton in it can fall, and only then.
+  claim match result {
+    :unsupported(found) => needs_support(pallet, pattern, found.level)
+      and support.is_lowest_unsupported(pallet, pattern, found)
+    :stack(_) => every level: Size {
+      if needs_support(pallet, pattern, level) {
+        support.is_level_supported(pallet, pattern, level)
+      }
+    }
+  }
+
   claim if result is :stack(best) {
     every level in 0..max(best.tiers, pattern.tiers.size) {
       support.is_level_supported(pallet, pattern, level)
@@ -139,7 +158,6 @@ pub fn advise(pallet: Pallet, storage: Storage, pattern: Pattern) -> Advice {
     every load in best.loads { load.effective <= load.block.placement.carton.strength }
   }
 
-  // Every tier that staff listed has to be supported, and so do the repeats that there's room for.
   room = tiers_that_fit(pallet, pattern)
   if support.find_unsupported(pallet, pattern, max(room, pattern.tiers.size)) is some(carton) {
     return :unsupported(carton)

@@ -1,4 +1,6 @@
 // Whether a carton's center of weight lies within its supports, decided in exact integers.
+part proofs/support
+
 import ./geometry { Edge, Rectangle }
 import ./layout { Pallet, Pattern, Placement }
 import ./units { max_length }
@@ -42,8 +44,20 @@ fn contact_corners(footprint: Rectangle, supports: [Rectangle]) -> List<Offset> 
     }
   }
 
+  claim every support in supports, a: Int, b: Int {
+    if touches_beyond_center(footprint, support, a, b) {
+      any corner in result { a * corner.x + b * corner.y > 0 }
+    }
+  }
+
   var corners = List<Offset>()
-  for support in supports {
+  for at, support in supports {
+    invariant every each in supports[..at], a: Int, b: Int {
+      if touches_beyond_center(footprint, each, a, b) {
+        any corner in corners { a * corner.x + b * corner.y > 0 }
+      }
+    }
+
     invariant every corner in corners, a: Int, b: Int {
       if a * corner.x + b * corner.y > 0 {
         any each in supports { touches_beyond_center(footprint, each, a, b) }
@@ -72,6 +86,10 @@ fn crosses_axis(corners: [Offset], side: Int) -> Bool {
     }
   }
 
+  claim if not result {
+    any a: Int, b: Int { is_open(corners, a, b) }
+  }
+
   for behind in corners {
     for ahead in corners {
       if ahead.y < 0 <= behind.y and side * (ahead.x * behind.y - ahead.y * behind.x) > 0 {
@@ -80,14 +98,27 @@ fn crosses_axis(corners: [Offset], side: Int) -> Bool {
     }
   }
 
+  // The carton can fall over the line from its center to the outermost corner, or else forward.
+  prove if outermost_ahead(corners, side) is some(outermost) {
+    is_open(corners, -side * outermost.y, side * outermost.x)
+  } else {
+    is_open(corners, 0, -1)
+  }
+
   false
 }
 
 // Whether the carton's center is strictly inside the convex outline of its contact patches.
 pub fn is_supported(footprint: Rectangle, supports: [Rectangle]) -> Bool {
-  claim if result { cannot_topple(footprint, supports) }
+  claim result == cannot_topple(footprint, supports)
 
   corners = contact_corners(footprint, supports)
+  prove every a: Int, b: Int {
+    if is_open(corners, a, b) { not cannot_topple(footprint, supports) }
+  }
+
+  prove if not corners.any(corner => corner.y > 0) { is_open(corners, 0, 1) }
+  prove if not corners.any(corner => corner.y < 0) { is_open(corners, 0, -1) }
   corners.any(corner => corner.y > 0)
     and corners.any(corner => corner.y < 0)
     and crosses_axis(corners, 1)
@@ -117,10 +148,21 @@ pub spec fn is_level_supported(pallet: Pallet, pattern: Pattern, level: Size) ->
   }
 }
 
+// The carton is in the pattern at that level, it can fall, and none below it can.
+pub spec fn is_lowest_unsupported(pallet: Pallet, pattern: Pattern, found: Unsupported) -> Bool {
+  pattern.tiers[found.level % pattern.tiers.size].placements.has(found.placement)
+    and not cannot_topple(found.placement.footprint(), supports_under(pallet, pattern, found.level))
+    and every level in 0..found.level { is_level_supported(pallet, pattern, level) }
+}
+
 // The lowest carton whose center is outside its supports, in a stack of that many tiers.
 pub fn find_unsupported(pallet: Pallet, pattern: Pattern, tiers: Size) -> Unsupported? {
   claim if result is none {
     every level in 0..tiers { is_level_supported(pallet, pattern, level) }
+  }
+
+  claim if result is some(found) {
+    found.level < tiers and is_lowest_unsupported(pallet, pattern, found)
   }
 
   for level in 0..tiers {
