@@ -95,6 +95,18 @@ fn assess(pallet: Pallet, storage: Storage, pattern: Pattern, tiers: Size) -> As
 
   claim if result is :unsafe(:crushes(load)) { not is_borne(storage, load) }
 
+  // Each verdict has its grounds, so a stack that stands and bears its loads is never turned down.
+  spec whole = Stack(pallet, pattern, tiers)
+  claim match result {
+    :safe(found) => loads.solve(whole) returns solved and solved == found
+    :unsafe(:crushes(load)) => loads.solve(whole) returns solved and solved.has(load)
+    :unsafe(:tips(block)) => loads.solve(whole) fails :tips(at) and whole.blocks.get(at) == block
+    :unsafe(:unsettled) => loads.solve(whole) fails :unsettled
+    :unsafe(:too_tall(height)) => height == height_of(pattern, tiers) and height > pallet.max_height
+    :unsafe(:too_heavy(weight)) =>
+      weight == weight_of(pattern, tiers) and pallet.max_load is some(limit) and weight > limit
+  }
+
   totals = add_up(pattern, tiers)
   if totals.height > pallet.max_height { return :unsafe(:too_tall(totals.height)) }
   if pallet.max_load is some(limit) and totals.weight > limit {

@@ -20,14 +20,26 @@ const max_steps = 200
 // The squeezes are kept in place of the cartons' positions. High in a leaning stack, they're tiny
 // differences between large movements, and would be lost to rounding.
 pub fn settle(stack: Stack) -> List<Plane> {
-  claim if succeeds { is_balanced(stack, result) }
+  claim if succeeds {
+    result.size == stack.patches.size and is_balanced(stack, result)
+  }
+
+  // It only says that a stack tips once it has found a way for it to fall.
+  claim if fails :tips(_) {
+    last shows_tipping(tried, moves, changes) returned true
+      and tried == stack
+      and identical(changes, squeezes_from(stack, moves))
+  }
+
+  // It only gives up after 200 steps, or when there's no step to take.
+  claim if fails :unsettled { step_length.calls.size >= 200 or newton_step returned none }
 
   var squeezes = List.filled(stack.patches.size, Vec3.zero<F64>())
   for _ in 0..max_steps {
     if is_balanced(stack, squeezes) { return squeezes }
 
     moves = newton_step(stack, squeezes) else break
-    changes = stack.patches.map(patch => squeeze_from(stack, patch, moves))
+    changes = squeezes_from(stack, moves)
     if shows_tipping(stack, moves, changes) { fail Collapse.tips(lowest_toppling(moves)) }
     squeezes = advanced(squeezes, changes, step_length(stack, squeezes, moves, changes))
   }
@@ -69,6 +81,10 @@ fn unbalanced_pushes(stack: Stack, squeezes: [Plane]) -> List<Push> {
 // From a block's center to a patch's.
 fn offset(stack: Stack, block: Size, patch: Patch) -> Point {
   contact.center(patch.area) - contact.center(stack.blocks[block].placement.footprint())
+}
+
+fn squeezes_from(stack: Stack, moves: [Plane]) -> List<Plane> {
+  stack.patches.map(patch => squeeze_from(stack, patch, moves))
 }
 
 // How much a patch is squeezed when each block sinks by its plane in `moves`.

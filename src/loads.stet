@@ -26,6 +26,11 @@ pub fn solve(stack: Stack) -> List<Load> {
     every at, load in result { load.block == stack.blocks[at] }
   }
 
+  // It adds no verdict of its own, except on a load that's too large to count.
+  claim if fails :tips(block) { balance.settle(stack) fails :tips(found) and found == block }
+  claim if balance.settle(stack) fails :tips(_) { fails :tips(_) }
+  claim if fails :unsettled { balance.settle(stack) fails :unsettled or to_grams failed _ }
+
   squeezes = balance.settle(stack)
   var tops = List.filled(stack.blocks.size, Face {})
   var bottoms = List.filled(stack.blocks.size, Face {})
@@ -56,4 +61,8 @@ fn worst_pressure(top: Face, bottom: Face) -> F64 {
 }
 
 // A load too large to count can only come from a stack that's balanced on a point.
-fn to_grams(force: F64) -> Int { force.round().to_int() else fail Collapse.unsettled }
+fn to_grams(force: F64) -> Int {
+  claim if force.abs() <= 1e18 { succeeds }
+
+  force.round().to_int() else fail Collapse.unsettled
+}
