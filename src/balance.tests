@@ -1,5 +1,6 @@
 import random
 import ./layout { Carton, Pattern, Placement, Tier }
+import ./statics
 import ./support
 import ./units { Position }
 import ./samples { novels, pattern_of, place, random_pattern, roomy_pallet }
@@ -153,4 +154,50 @@ test "precarious stacks nearly always get a verdict" {
   }
 
   expect standing > 100 and tipping > 100 and unsettled <= 2
+}
+
+// A stack that would stand on patches half a millimeter smaller all round isn't near to tipping.
+fn expect_verdict_of_statics(stack: Stack) {
+  _ = settle(stack) catch collapse {
+    expect not statics.can_stand(stack, if collapse is :unsettled { 0.5 } else { 0.0 })
+    return
+  }
+
+  expect statics.can_stand(stack, 0.0)
+}
+
+test "a precarious stack stands just when statics says that it can" (seed: u32) {
+  var rng = random.new(seed)
+  expect_verdict_of_statics(Stack(roomy_pallet, precarious_pattern(edit rng), rng.between(1, 7)))
+}
+
+test "a ragged stack stands just when statics says that it can" (seed: u32) {
+  var rng = random.new(seed)
+  expect_verdict_of_statics(Stack(roomy_pallet, random_pattern(edit rng), rng.between(1, 8)))
+}
+
+test "cartons from a gram to a hundred tonnes get a verdict, unless they're on an edge" (
+  seed: u32,
+) {
+  var rng = random.new(seed)
+  tiers = random_pattern(edit rng).tiers
+    .map(tier => tier.placements.map(it => place(it.x, it.y, Carton {
+      ..it.carton,
+      weight: 10.pow(rng.between(0, 8)),
+    })))
+
+  stack = Stack(roomy_pallet, pattern_of(tiers), rng.between(1, 7))
+  is_settled = (settle(stack).size > 0) catch collapse { collapse is :tips(_) }
+  expect is_settled or not statics.can_stand(stack, 0.5)
+}
+
+test "the check of the balance refuses a force or a moment that's off by a millionth" {
+  stack = Stack(roomy_pallet, pattern_of([[place(0, 0)]]), 2)
+  pressure = 10_000.0 / (400.0 * 300.0)
+  var squeezes = [vec3(0.0, 0.0, 2.0 * pressure), vec3(0.0, 0.0, pressure)]
+  expect is_balanced(stack, squeezes)
+
+  error = each(vec3(0.0, 0.0, 1.0), vec3(0.01, 0.0, 0.0), vec3(0.0, 0.01, 0.0))
+  squeezes[each(0, 1)] += error.scale(pressure * each(1e-6, -1e-6, F64.nan()))
+  expect not is_balanced(stack, squeezes)
 }
