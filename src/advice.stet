@@ -38,6 +38,7 @@ spec fn needs_support(pallet: Pallet, pattern: Pattern, level: Int) -> Bool {
 }
 
 fn add_up(pattern: Pattern, tiers: Size) -> Totals {
+  claim result.cartons == stack.cartons_in(pattern, tiers).size
   claim result.books == books_in(pattern, tiers)
   claim result.weight == weight_of(pattern, tiers)
   claim result.height == height_of(pattern, tiers)
@@ -89,7 +90,7 @@ fn assess(pallet: Pallet, storage: Storage, pattern: Pattern, tiers: Size) -> As
   claim (result is not :unsafe(:too_tall(_) | :too_heavy(_)))
     == is_within_limits(pallet, pattern, tiers)
   claim if result is :safe(found) {
-    found.size == Stack(pallet, pattern, tiers).blocks.size
+    found.map(load => load.block) == stack.cartons_in(pattern, tiers)
       and every load in found { is_borne(storage, load) }
   }
 
@@ -152,6 +153,14 @@ pub fn advise(pallet: Pallet, storage: Storage, pattern: Pattern) -> Advice {
   claim if result is :stack(best) {
     best.totals.books == books_in(pattern, best.tiers)
       and is_within_limits(pallet, pattern, best.tiers)
+  }
+
+  // There's a load for each carton in the stack, and the totals are of those same cartons.
+  claim if result is :stack(best) {
+    best.loads.map(load => load.block) == stack.cartons_in(pattern, best.tiers)
+      and best.totals.cartons == best.loads.size
+      and best.totals.weight == weight_of(pattern, best.tiers)
+      and best.totals.height == height_of(pattern, best.tiers)
   }
 
   // It's safe all the way up, and one more tier isn't.
