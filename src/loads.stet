@@ -15,8 +15,18 @@ pub data Load { block: Block, carried: Int, effective: Int, shares: List<Share> 
 type Face { force: F64 = 0.0, peak_pressure: F64 = 0.0 }
 
 fn Face.press(edit self, force: F64, peak_pressure: F64) {
+  claim not (@peak_pressure < peak_pressure) and not (@peak_pressure < old @peak_pressure)
+
   @force += force
   @peak_pressure = max(@peak_pressure, peak_pressure)
+}
+
+// Whether the effective load stands for at least that pressure over the whole carton.
+spec fn stands_for(load: Load, pressure: F64) -> Bool {
+  any used: F64 {
+    not (used < pressure)
+      and (used * F64(load.block.placement.footprint().area())).round().to_int() == load.effective
+  }
 }
 
 // Returns a Load for each of the stack's blocks, in the same order.
@@ -31,11 +41,29 @@ pub fn solve(stack: Stack) -> List<Load> {
   claim if balance.settle(stack) fails :tips(_) { fails :tips(_) }
   claim if fails :unsettled { balance.settle(stack) fails :unsettled or to_grams failed _ }
 
+  // Nothing presses harder on a lid than that carton's effective load would.
+  claim if succeeds and balance.settle(stack) returns settled {
+    every at, patch in stack.patches {
+      if patch.lower is some(lower) {
+        stands_for(result[lower], contact.peak_pressure(patch.area, settled[at]))
+      }
+    }
+  }
+
   squeezes = balance.settle(stack)
   var tops = List.filled(stack.blocks.size, Face {})
   var bottoms = List.filled(stack.blocks.size, Face {})
   var shares = List.filled(stack.blocks.size, List<Share>())
   for at, patch in stack.patches {
+    invariant tops.size == stack.blocks.size
+    invariant every done in 0..at {
+      if stack.patches[done].lower is some(lower) {
+        lower < tops.size
+          and not (tops[lower].peak_pressure
+            < contact.peak_pressure(stack.patches[done].area, squeezes[done]))
+      }
+    }
+
     force = contact.push(patch.area, squeezes[at]).z
     peak_pressure = contact.peak_pressure(patch.area, squeezes[at])
     bottoms[patch.upper].press(force, peak_pressure)
@@ -46,6 +74,12 @@ pub fn solve(stack: Stack) -> List<Load> {
 
   var loads = List<Load>()
   for at, block in stack.blocks {
+    invariant loads.size == at
+    invariant every done in 0..at { loads[done].block == stack.blocks[done] }
+    invariant every done in 0..at, p: F64 {
+      if not (tops[done].peak_pressure < p) { stands_for(loads[done], p) }
+    }
+
     pressure = worst_pressure(tops[at], bottoms[at])
     effective = to_grams(pressure * F64(block.placement.footprint().area()))
     loads.push(Load { block, carried: to_grams(tops[at].force), effective, shares: shares[at] })
