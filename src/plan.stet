@@ -3,6 +3,7 @@ import ./entry { Entry, Mistake }
 import ./layout { Carton, Pallet, Pattern, Placement, Tier }
 import ./storage { Hundredths, Storage }
 import ./units { Position, max_length }
+import ./wording { kind_of, spot_of }
 
 pub data Plan { pallet: Pallet, storage: Storage, patterns: List<Pattern> }
 
@@ -80,6 +81,8 @@ fn Draft.read(edit self, take entry: Entry, line: Int) {
 }
 
 fn read_pallet(edit entry: Entry) -> Pallet {
+  claim if succeeds { wording.describes_pallet(old entry.words, result) }
+
   Pallet {
     length: entry.length("length"),
     width: entry.length("width"),
@@ -89,12 +92,16 @@ fn read_pallet(edit entry: Entry) -> Pallet {
 }
 
 fn read_storage(edit entry: Entry) -> Storage {
+  claim if succeeds { wording.describes_storage(old entry.words, result) }
+
   humidity = entry.whole("humidity", 0, 100, "percent")
   if not entry.has("safety") { return Storage { humidity } }
   Storage { humidity, safety: entry.decimal<Hundredths>("safety", 1, 100, "1 to 100") }
 }
 
 fn read_carton(edit entry: Entry) -> Carton {
+  claim if succeeds { wording.described_kind(old entry.words) == kind_of(result) }
+
   Carton {
     name: entry.name(),
     length: entry.length("length"),
@@ -108,6 +115,12 @@ fn read_carton(edit entry: Entry) -> Carton {
 
 // One carton, or a grid of them with `columns` along x and `rows` along y.
 fn read_placements(edit entry: Entry, cartons: Map<Text, Carton>) -> List<Placement> {
+  claim if succeeds {
+    (old entry.words).first() is some(named)
+      and cartons.get(named) is some(kind)
+      and wording.placed_spots(kind_of(kind), (old entry.words)[1..]) == result.map(spot_of)
+  }
+
   name = entry.name()
   carton = cartons.get(name)
     else fail Mistake { message: "no carton named {name} is described above" }
@@ -128,9 +141,19 @@ fn read_placements(edit entry: Entry, cartons: Map<Text, Carton>) -> List<Placem
   outline = first.footprint()
   var placements = List<Placement>()
   for row in 0..rows {
+    invariant placements.map(spot_of) == wording.grid(spot_of(first), gap, columns, row)
+
     for column in 0..columns {
+      invariant placements.map(spot_of)
+        == wording.grid(spot_of(first), gap, columns, row)
+          + range_list(0, column).map(done => wording.spot_in_grid(spot_of(first), gap, done, row))
+
       x = grid_position(first.x + column * (outline.right - outline.left + gap))
       y = grid_position(first.y + row * (outline.back - outline.front + gap))
+
+      // Without this step, the search for the proof is slow.
+      prove spot_of(Placement { ..first, x, y })
+        == wording.spot_in_grid(spot_of(first), gap, column, row)
       placements.push(Placement { ..first, x, y })
     }
   }
