@@ -1,9 +1,11 @@
 // Reads the file that staff write. README.md describes its lines.
+part proofs/plan
+
 import ./entry { Entry, Mistake }
 import ./layout { Carton, Pallet, Pattern, Placement, Tier }
 import ./storage { Hundredths, Storage }
 import ./units { Position, max_length }
-import ./wording { kind_of, spot_of }
+import ./wording { Listing, Reading, kind_of, spot_of }
 
 pub data Plan { pallet: Pallet, storage: Storage, patterns: List<Pattern> }
 
@@ -23,9 +25,31 @@ type Draft {
 // The most cartons that one `place` line lays in each direction.
 const max_repeats = 100
 
+// The plan has the text's pallet, storage and patterns, and each tier has just the cartons that its
+// lines place.
+pub spec fn Plan.is_written_in(self, text: Str) -> Bool {
+  wording.reading_of_text(text) is some(reading)
+    and reading.pallet is some(pallet)
+    and wording.describes_pallet(pallet, @pallet)
+    and reading.storage is some(storage)
+    and wording.describes_storage(storage, @storage)
+    and reading.patterns == @patterns.map(wording.listing_of)
+}
+
 pub fn parse(text: Str) -> Plan {
+  claim if succeeds { result.is_written_in(text) }
+
+  // A text whose lines put two cartons of a tier on the same ground is refused.
+  claim if wording.reading_of_text(text) is some(reading)
+      and not reading.patterns.all(pattern => pattern.has_no_overlaps()) {
+    fails
+  }
+
   var draft = Draft {}
-  for index, line in text.trim_prefix("\u{feff}").lines() {
+  lines = text.trim_prefix("\u{feff}").lines()
+  for index, line in lines {
+    invariant wording.reading_of(lines[..index]) is some(reading) and draft.agrees_with(reading)
+
     draft.read(Entry.of(line) else continue, index + 1) catch mistake {
       fail Refusal { line: index + 1, message: mistake.message }
     }
@@ -41,6 +65,14 @@ pub fn parse(text: Str) -> Plan {
 }
 
 fn Draft.read(edit self, take entry: Entry, line: Int) {
+  claim if succeeds {
+    every before: Reading {
+      if (old self).agrees_with(before) {
+        before.with_line([old entry.keyword] + old entry.words) is some(now) and @agrees_with(now)
+      }
+    }
+  }
+
   match entry.keyword {
     "pallet" => {
       if @pallet is not none { fail Mistake { message: "there's already a pallet line" } }
@@ -71,7 +103,7 @@ fn Draft.read(edit self, take entry: Entry, line: Int) {
         else fail Mistake { message: "tier needs a pattern line above it" }
       pattern.tiers.push(DraftTier { line })
     }
-    "place" => for placement in read_placements(edit entry, @cartons) { @place(placement) }
+    "place" => @place_all(read_placements(edit entry, @cartons))
     else => fail Mistake {
       message: "a line starts with pallet, storage, carton, pattern, tier or place, not {entry.keyword}",
     }
@@ -115,6 +147,7 @@ fn read_carton(edit entry: Entry) -> Carton {
 
 // One carton, or a grid of them with `columns` along x and `rows` along y.
 fn read_placements(edit entry: Entry, cartons: Map<Text, Carton>) -> List<Placement> {
+  claim if succeeds { result.size > 0 }
   claim if succeeds {
     (old entry.words).first() is some(named)
       and cartons.get(named) is some(kind)
@@ -165,7 +198,31 @@ fn grid_position(distance: Int) -> Position {
   Position.of(distance) else fail Mistake { message: "the cartons reach past {max_length} mm" }
 }
 
+fn Draft.place_all(edit self, placements: [Placement]) {
+  claim if succeeds and placements.size > 0 {
+    wording.with_spots((old self).listings(), placements.map(spot_of)) == @listings()
+  }
+
+  claim identical(self, Draft { ..old self, patterns: @patterns })
+
+  for at, placement in placements {
+    invariant if at == 0 {
+      @listings() == (old self).listings()
+    } else {
+      wording.with_spots((old self).listings(), placements[..at].map(spot_of)) == @listings()
+    }
+
+    @place(placement)
+  }
+}
+
 fn Draft.place(edit self, placement: Placement) {
+  claim if succeeds {
+    wording.with_spots((old self).listings(), [spot_of(placement)]) == @listings()
+  }
+
+  claim identical(self, Draft { ..old self, patterns: @patterns })
+
   needs_tier = Mistake { message: "place needs a tier line above it, in the same pattern" }
   edit pattern = @patterns.last() else fail needs_tier
   edit current = pattern.tiers.last() else fail needs_tier
@@ -184,11 +241,16 @@ fn Draft.place(edit self, placement: Placement) {
 }
 
 fn DraftPattern.finished(self) -> Pattern {
+  claim if succeeds { wording.listing_of(result) == @listing() }
+  claim if succeeds { @listing().has_no_overlaps() }
+
   tiers = @tiers.map(draft => draft.tier
     else fail Refusal { line: draft.line, message: "the tier has no cartons" })
   if tiers.is_empty() {
     fail Refusal { line: @line, message: "pattern {@name} has no tiers" }
   }
 
-  Pattern { name: @name, tiers }
+  pattern = Pattern { name: @name, tiers }
+  proof tiers_are_clear(pattern)
+  pattern
 }

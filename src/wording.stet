@@ -1,6 +1,6 @@
 // What the words of a plan say, as README.md describes them. This is only for claims, and shares
 // nothing with the code that reads a plan.
-import ./layout { Carton, Pallet, Placement }
+import ./layout { Carton, Pallet, Pattern, Placement }
 import ./storage { Hundredths, Storage }
 import ./units { Kilograms }
 
@@ -93,12 +93,26 @@ pub spec fn described_kind(words: [[u8]]) -> Kind? {
   }
 }
 
+spec fn Spot.along_x(self) -> Int {
+  if @is_turned { @kind.width } else { @kind.length }
+}
+
+spec fn Spot.along_y(self) -> Int {
+  if @is_turned { @kind.length } else { @kind.width }
+}
+
+pub spec fn Spot.is_clear_of(self, other: Spot) -> Bool {
+  @x + @along_x() <= other.x
+    or other.x + other.along_x() <= @x
+    or @y + @along_y() <= other.y
+    or other.y + other.along_y() <= @y
+}
+
 pub spec fn spot_in_grid(first: Spot, gap: Int, column: Int, row: Int) -> Spot {
-  kind = first.kind
   Spot {
     ..first,
-    x: first.x + column * (gap + if first.is_turned { kind.width } else { kind.length }),
-    y: first.y + row * (gap + if first.is_turned { kind.length } else { kind.width }),
+    x: first.x + column * (gap + first.along_x()),
+    y: first.y + row * (gap + first.along_y()),
   }
 }
 
@@ -123,4 +137,72 @@ pub spec fn placed_spots(kind: Kind, values: [[u8]]) -> [Spot]? {
     number_of(values, "columns") else 1,
     number_of(values, "rows") else 1,
   )
+}
+
+// A Pattern as it's written.
+pub spec data Listing { name: [u8], tiers: [[Spot]] }
+
+pub spec fn listing_of(pattern: Pattern) -> Listing {
+  Listing { name: pattern.name, tiers: pattern.tiers.map(tier => tier.placements.map(spot_of)) }
+}
+
+pub spec fn Listing.has_no_overlaps(self) -> Bool {
+  every tier in @tiers, i in 0..tier.size, j in 0..i { tier[i].is_clear_of(tier[j]) }
+}
+
+// What some lines say. `pallet` and `storage` hold the words of those lines.
+pub spec data Reading { pallet: [[u8]]?, storage: [[u8]]?, kinds: [Kind], patterns: [Listing] }
+
+pub spec fn Reading.kind_named(self, name: [u8]) -> Kind? {
+  @kinds.last_where(kind => kind.name == name)
+}
+
+// Adds cartons to the last tier of the last pattern.
+pub spec fn with_spots(patterns: [Listing], spots: [Spot]) -> [Listing]? {
+  pattern = try patterns.last()
+  tiers = pattern.tiers
+  tier = try tiers.last()
+  patterns.with_item_at(patterns.size - 1, Listing {
+    ..pattern,
+    tiers: tiers.with_item_at(tiers.size - 1, tier + spots),
+  })
+}
+
+// Returns none for a line that has no meaning there.
+pub spec fn Reading.with_line(self, line: [[u8]]) -> Reading? {
+  keyword = line.first() else return self
+  words = line[1..]
+  if keyword == "pallet" and @pallet is none {
+    Reading { ..self, pallet: words }
+  } else if keyword == "storage" and @storage is none {
+    Reading { ..self, storage: words }
+  } else if keyword == "carton" {
+    Reading { ..self, kinds: @kinds + [try described_kind(words)] }
+  } else if keyword == "pattern" {
+    Reading { ..self, patterns: @patterns + [Listing { name: try words.first(), tiers: [] }] }
+  } else if keyword == "tier" {
+    pattern = try @patterns.last()
+    Reading {
+      ..self,
+      patterns: @patterns.with_item_at(@patterns.size - 1, Listing {
+        ..pattern,
+        tiers: pattern.tiers + [[]],
+      }),
+    }
+  } else if keyword == "place" {
+    kind = try @kind_named(try words.first())
+    Reading { ..self, patterns: try with_spots(@patterns, try placed_spots(kind, words[1..])) }
+  } else {
+    none
+  }
+}
+
+pub spec fn reading_of(lines: [[u8]]) -> Reading? {
+  line = lines.last() else return Reading { pallet: none, storage: none, kinds: [], patterns: [] }
+  (try reading_of(lines[..lines.size - 1])).with_line(words_in(line))
+}
+
+// A byte order mark at the start isn't part of the first line.
+pub spec fn reading_of_text(text: Str) -> Reading? {
+  reading_of(text.trim_prefix("\u{feff}").lines())
 }
