@@ -17,7 +17,7 @@ pub data Recommendation { tiers: Size, totals: Totals, loads: List<Load>, obstac
 
 pub type Advice = unsupported(Unsupported) | stack(Recommendation)
 
-spec fn books_in(pattern: Pattern, tiers: Int) -> Int {
+pub spec fn books_in(pattern: Pattern, tiers: Int) -> Int {
   range_list(0, tiers)
     .sum(level => pattern.tiers[level % pattern.tiers.size].placements.sum(it => it.carton.books))
 }

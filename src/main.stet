@@ -8,6 +8,9 @@ import ./advice
 import ./plan { Plan, Refusal }
 import ./report
 
+// The report is the only advice that's printed.
+claim never uses Stdout except [print_report, cli.read, cli.report]
+
 // Finds the tallest safe stack and the most loaded cartons for each pattern in a plan.
 data Options {
   file: cli.FileOrDash,  // the plan, or - for standard input
@@ -20,12 +23,38 @@ type Count = Int where it >= 1
 Options is cli.Cli { file as "PLAN" }
 
 fn read_plan(file: cli.FileOrDash) -> Plan {
+  claim if succeeds {
+    any io.Reader.read_all returned contents {
+      contents.utf8() is some(text) and result.is_written_in(text)
+    }
+  }
+
   bytes = io.reader_or_stdin(file.path()).read_all()
   plan.parse(bytes.utf8() else fail Refusal { line: none, message: "the plan isn't UTF-8 text" })
 }
 
 // Returns whether every pattern gave a stack.
 fn print_report(given: Plan, options: Options) -> Bool {
+  claim never uses Stdout except [print_lines]
+  claim if succeeds {
+    every pattern in given.patterns {
+      any print_lines(lines) returned _ {
+        lines.size > 0
+          and report.is_heading(
+            lines[0],
+            pattern,
+            advice.advise(given.pallet, given.storage, pattern),
+          )
+      }
+    }
+  }
+
+  claim if succeeds {
+    result == every pattern in given.patterns {
+      advice.advise(given.pallet, given.storage, pattern) is :stack(best) and best.tiers > 0
+    }
+  }
+
   var is_all_usable = true
   print_lines(report.conditions(given.pallet, given.storage))
   for pattern in given.patterns {
@@ -43,6 +72,10 @@ fn print_report(given: Plan, options: Options) -> Bool {
 
 // Names come from the plan, so they could hold a terminal's control codes.
 fn print_lines(lines: [Text]) {
+  claim if succeeds {
+    io.printed() == lines.flat_map(line => "{printf.replace_control_chars(line)}\n".bytes)
+  }
+
   io.with_stdout(add => for line in lines { add("{printf.replace_control_chars(line)}\n") })
 }
 
@@ -51,6 +84,13 @@ fn report_error(exit_code: u8, message: Str) -> u8 {
 }
 
 fn main() -> u8 {
+  // The report is on the plan that was read, and a refused plan gets none.
+  claim before print_report(reported, _) { last read_plan returned found and found == reported }
+  claim if read_plan failed _ { result == 2 }
+  claim every print_report returned is_usable {
+    result == if is_usable { 0 } else { 1 }
+  }
+
   options = cli.read<Options>("pallet") catch e { return cli.report(e) }
   given = read_plan(options.file) catch e {
     return match e {

@@ -18,9 +18,32 @@ pub fn conditions(pallet: Pallet, storage: Storage) -> List<Text> {
   ]
 }
 
+// Whether the line gives the pattern's tiers and the books in them, or else says that it fails.
+pub spec fn is_heading(line: Str, pattern: Pattern, found: Advice) -> Bool {
+  if found is :stack(best) and best.tiers > 0 {
+    books = advice.books_in(pattern, best.tiers)
+    line
+      == "Pattern "
+        + pattern.name
+        + ": "
+        + decimal_with_commas(best.tiers)
+        + (if best.tiers == 1 { " tier, " } else { " tiers, " })
+        + decimal_with_commas(books)
+        + if books == 1 { " book" } else { " books" }
+  } else {
+    line == "Pattern " + pattern.name + ": FAILS"
+  }
+}
+
 // `listed` is how many of the most loaded cartons to show.
-pub fn verdict(pattern: Pattern, advice: Advice, storage: Storage, listed: Int) -> List<Text> {
-  match advice {
+pub fn verdict(pattern: Pattern, found: Advice, storage: Storage, listed: Int) -> List<Text> {
+  proved require if found is :stack(best) {
+    best.totals.books == advice.books_in(pattern, best.tiers)
+  }
+
+  claim result.size > 0 and is_heading(result[0], pattern, found)
+
+  match found {
     :unsupported(carton) => [
       "Pattern {pattern.name}: FAILS",
       "  {why_unsupported(pattern, carton)}",
