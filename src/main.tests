@@ -41,6 +41,39 @@ test "reports the tallest safe stack and its most loaded cartons" with scenarios
   })
 }
 
+// Worked out by hand. 79.8% of 150 kg is 119.7 kg, so 95.76 kg is allowed. The overhang makes the
+// effective load in tier 1 40/27 of what's carried.
+test "each figure is in its own place, when no two are the same" with scenarios {
+  text = """
+    pallet length=1200 width=1000 max-height=1800 max-load=900.5
+    storage humidity=71 safety=1.25
+    carton novels length=400 width=300 height=200 weight=12.52 strength=150 books=240
+    pattern overhanging
+    tier
+    place novels x=400 y=0
+    place novels x=-40 y=0
+    """
+  expected = """
+    Pallet 1200 x 1000 mm, loaded to at most 1800 mm and 900.5 kg.
+    At 71% humidity, cartons keep 79.8% of their strength. The safety factor is 1.25.
+
+    Pattern overhanging: 6 tiers, 2,880 books
+      12 cartons, 1200 mm high, 150.24 kg.
+      Tier 7 would crush novels at (-40, 0) in tier 1: 111.289 kg effective, 95.76 kg allowed.
+
+      most loaded         tier  carries kg  effective kg  allowed kg  used
+      novels at (-40, 0)     1        62.6          92.7        95.8   97%
+      novels at (400, 0)     1        62.6          62.6        95.8   66%
+      novels at (400, 0)     2        50.1          50.1        95.8   53%
+      novels at (-40, 0)     2        50.1          50.1        95.8   53%
+      novels at (400, 0)     3        37.6          37.6        95.8   40%
+
+    """
+  with_tool(() => {
+    expect run_command("-", input: text) == CommandResult { stdout: expected }
+  })
+}
+
 test "lists the paths that weight takes down to the pallet" with scenarios {
   bridge =
     "pattern bridge\ntier\nplace novels x=0 y=0 columns=2 gap=100\ntier\nplace novels x=250 y=0\n"
@@ -92,6 +125,23 @@ test "says what stops the stack" with scenarios {
         + "the center of weight of novels at (0, 0) isn't inside its supports."
     expect outcome(heading.replace("=1800", "=1800 max-load=9.5") + column)
       == (1, "Pattern column: FAILS\n  Tier 1 would make it weigh 10 kg, which is over the limit.")
+  })
+}
+
+test "an unsupported carton is named with its own tier" with scenarios {
+  with_tool(() => {
+    expect outcome(pile([0, 100, 300]), "--paths")
+      == (
+        1,
+        "Pattern pile: FAILS\n  In tier 3 the center of weight of novels at (300, 0) isn't inside its supports.",
+      )
+  })
+}
+
+test "a pattern with no safe tier has no paths" with scenarios {
+  with_tool(() => {
+    expect outcome(heading.replace("=1800", "=199") + column, "--paths")
+      == (1, "Pattern column: FAILS\n  Tier 1 would make it 200 mm high, which is over the limit.")
   })
 }
 

@@ -36,6 +36,11 @@ test "the carton that's said to crush is the one that's furthest past its allowe
     == "Tier 2 would crush novels at (400, 0) in tier 1: 10 kg effective, 5 kg allowed."
 }
 
+test "of two cartons that would crush alike, the first in the plan is named" {
+  expect piles(dry, [(5000, 10_000), (10_000, 20_000)])[2]
+    == "Tier 2 would crush novels at (0, 0) in tier 1: 10 kg effective, 5 kg allowed."
+}
+
 test "a carton that's allowed no load is further gone than any other" {
   expect piles(Storage { humidity: 80 }, [(1000, 90_000), (1, 1)])[2]
     == "Tier 2 would crush novels at (400, 0) in tier 1: 0.001 kg effective, 0 kg allowed."
