@@ -57,6 +57,8 @@ test "refuses a plan with a part missing" {
   expect refusal("tier") == "4: tier needs a pattern line above it"
   expect refusal("pattern a\ntier\nplace novels x=0 y=0\npattern b\nplace novels x=400 y=0")
     == "8: place needs a tier line above it, in the same pattern"
+  expect refusal("place novels x=0 y=0")
+    == "4: place needs a tier line above it, in the same pattern"
   expect refusal("pattern a\ntier\nplace poems x=0 y=0")
     == "6: no carton named poems is described above"
 }
@@ -77,6 +79,47 @@ test "refuses unknown words and numbers out of range" {
     == "6: the cartons reach past 10000 mm"
   expect parse("storage humidity=101") fails Refusal { line: some(1), .. }
   expect parse("storage humidity=80 safety=0.99") fails Refusal { line: some(1), .. }
+}
+
+test "a misspelled word is refused on every kind of line, and never just left out" {
+  var lines = (heading + "pattern a\ntier\nplace novels x=0 y=0").lines().map(line => "{line}")
+  at = each(0..6)
+  lines[at].add(" safty=2")
+  expect parse(lines.join("\n")) fails Refusal { line: some(line), message }
+    and line == at + 1
+    and message.ends_with("has an unknown or repeated word: safty=2")
+}
+
+// A plan that has every kind of number, with one of them replaced.
+fn is_accepted_with(key: Str, value: Str) -> Bool {
+  text = """
+    pallet length=1 width=1 max-height=1 max-load=1
+    storage humidity=1 safety=1
+    carton dice length=1 width=1 height=1 weight=1 strength=1 books=1
+    pattern a
+    tier
+    place dice x=1 y=1 columns=1 rows=1
+    place dice x=-5 y=-5 gap=1
+    """
+  _ = parse(text.replace(" {key}=1", " {key}={value}")) catch _ { return false }
+  true
+}
+
+test "each number may reach the ends of its range, but not pass them" {
+  (keys, [below, lowest, highest, above]) = each(
+    ("length width height max-height", ["0", "1", "10000", "10001"]),
+    ("weight strength max-load", ["0", "0.001", "100000", "100000.001"]),
+    ("x y", ["-10001", "-10000", "10000", "10001"]),
+    ("columns rows", ["0", "1", "100", "101"]),
+    ("gap", ["-1", "0", "10000", "10001"]),
+    ("books", ["-1", "0", "1000000", "1000001"]),
+    ("humidity", ["-1", "0", "100", "101"]),
+    ("safety", ["0.99", "1", "100", "100.01"]),
+  )
+  for key in keys.words() {
+    expect is_accepted_with(key, lowest) and is_accepted_with(key, highest)
+    expect not is_accepted_with(key, below) and not is_accepted_with(key, above)
+  }
 }
 
 test "a damaged plan is read or refused, without a panic" (position: u16, new_byte: u8?) {
