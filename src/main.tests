@@ -1,4 +1,5 @@
 // These tests run the real main on a simulated machine.
+import random
 import server/scenarios { CommandResult, run_command, start_command }
 
 // The column's bottom carton may bear 68 kg, and so six cartons of 10 kg.
@@ -150,6 +151,62 @@ test "a carton that can bear nothing makes one tier" with scenarios {
     (code, text) = outcome(heading.replace("strength=100", "strength=0.001") + column)
     expect code == 0 and text.lines().size == 3
     expect text.starts_with("Pattern column: 1 tier, 24 books\n  1 carton, 200 mm high, 10 kg.")
+  })
+}
+
+// A one-tier pattern that's wholly on the deck makes separate piles, which need no solver. Sizes
+// and places are in squares of 100 mm, so that cartons often touch or overlap.
+type Piles {
+  text: Text = "",
+  squares: List<(Int, Int)> = [],
+  books: Int = 0,
+  kg: Int = 0,
+  tiers: Int = 9,
+}
+
+fn Piles.add_grid(edit self, name: Str, edit rng: random.Rng) {
+  (length, width, is_turned) = (rng.between(1, 3), rng.between(1, 2), rng.below(2) == 0)
+  (kg, strength, books) = (rng.between(1, 20), rng.between(1, 200), rng.between(2, 60))
+  (x, y, gap) = (rng.between(0, 8), rng.between(0, 8), rng.between(0, 1))
+  (columns, rows) = (rng.between(1, 3), rng.between(1, 2))
+  @text.add("carton {name} length={100 * length} width={100 * width} height=200")
+  @text.add(" weight={kg} strength={strength} books={books}\n")
+  @text.add("place {name} x={100 * x} y={100 * y} columns={columns} rows={rows} gap={100 * gap}")
+  @text.add(if is_turned { " turned\n" } else { "\n" })
+
+  (across, deep) = if is_turned { (width, length) } else { (length, width) }
+  for right in 0..columns * (across + gap) {
+    for back in 0..rows * (deep + gap) {
+      if right % (across + gap) < across and back % (deep + gap) < deep {
+        @squares.push((x + right, y + back))
+      }
+    }
+  }
+
+  @books += columns * rows * books
+  @kg += columns * rows * kg
+  @tiers = min(@tiers, 1 + strength * 68 / (100 * kg))
+}
+
+test "plain piles are refused if they overlap, or else stacked as high as they can go" (seed: u32)
+    with scenarios {
+  var rng = random.new(seed), piles = Piles {}
+  for kind in 0..rng.between(1, 3) { piles.add_grid("kind{kind}", edit rng) }
+
+  max_load = rng.between(piles.kg, 12 * piles.kg)
+  tiers = min(piles.tiers, max_load / piles.kg)
+  text = "pallet length=2000 width=2000 max-height=1800 max-load={max_load}\n"
+    + "storage humidity=80\npattern piles\ntier\n{piles.text}"
+  with_tool(() => {
+    if Set.of(piles.squares).size < piles.squares.size {
+      result = run_command("-", input: text)
+      expect result.exit_code == 2 and result.stdout == "" and result.stderr.contains(" overlaps ")
+    } else {
+      (code, printed) = outcome(text)
+      expect code == 0
+        and printed.lines()[0]
+          == "Pattern piles: {tiers.with_noun("tier", "tiers")}, {(tiers * piles.books).with_commas()} books"
+    }
   })
 }
 
