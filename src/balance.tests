@@ -38,6 +38,19 @@ test "cartons that each stand on the one below can still tip together" {
   expect forces([[place(0, 0)], [place(134, 0)], [place(268, 0)]]) fails :tips(1)
 }
 
+test "the carton that's named is the lowest that falls, and not a steady one beside or below it" {
+  steady_tiers = each(1..4)
+  leaning_at = each(0, 1)
+  var tiers = List<List<Placement>>()
+  for x in List.filled(steady_tiers, 0) + [140, 280] {
+    var tier = [place(0, 500)].list()
+    tier.insert(leaning_at, place(Position(x), 0))
+    tiers.push(tier)
+  }
+
+  expect forces(tiers) fails :tips(named) and named == 2 * steady_tiers + leaning_at
+}
+
 test "two cartons whose joint center is exactly on an edge don't count as standing" {
   expect forces([[place(0, 0)], [place(150, 0)], [place(250, 0)]]) fails :unsettled
 }

@@ -14,6 +14,12 @@ test "a wedge of pressure acts a third of the way in from its deep end" {
   expect peak_pressure(patch, vec3(1.0, 0.0, -5.0)) == 15.0
 }
 
+test "a patch lifts in the same place, however light its load" {
+  scale = each(1e-12, 1e-6, 1e6)
+  wedge = push(patch, vec3(scale, 0.0, -5.0 * scale))
+  expect (wedge.z / scale).is_near(15.0 * 15.0 / 2.0 * 30.0, 1e-9)
+}
+
 type Tenths = Int where -10 <= it <= 10
 
 test "agrees with a fine grid of separate springs" (
