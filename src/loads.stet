@@ -55,7 +55,6 @@ pub fn solve(stack: Stack) -> List<Load> {
   var bottoms = List.filled(stack.blocks.size, Face {})
   var shares = List.filled(stack.blocks.size, List<Share>())
   for at, patch in stack.patches {
-    invariant tops.size == stack.blocks.size
     invariant every done in 0..at {
       if stack.patches[done].lower is some(lower) {
         lower < tops.size
@@ -75,7 +74,6 @@ pub fn solve(stack: Stack) -> List<Load> {
   var loads = List<Load>()
   for at, block in stack.blocks {
     invariant loads.size == at
-    invariant every done in 0..at { loads[done].block == stack.blocks[done] }
     invariant every done in 0..at, p: F64 {
       if not (tops[done].peak_pressure < p) { stands_for(loads[done], p) }
     }

@@ -70,17 +70,12 @@ pub fn Stack.new(pallet: Pallet, pattern: Pattern, tiers: Size) -> Stack {
     invariant every block in blocks { block.level < level }
     invariant are_tops_below(pallet, blocks, level, supports)
     invariant are_contacts(pallet, blocks, patches)
-    invariant has_contacts(pallet, blocks, patches, blocks.size)
 
     var tops = List<(Size?, Rectangle)>()
     for at, placement in pattern.tier_at(level).placements {
       invariant blocks
         == cartons_in(pattern, level)
           + pattern.tier_at(level).placements[..at].map(each => Block { level, placement: each })
-      invariant every block in blocks { block.level <= level }
-      invariant are_tops_below(pallet, blocks, level, supports)
-      invariant are_tops_below(pallet, blocks, level + 1, tops)
-      invariant are_contacts(pallet, blocks, patches)
       invariant has_contacts(pallet, blocks, patches, blocks.size)
 
       upper = blocks.size
