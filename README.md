@@ -71,22 +71,42 @@ A usual pallet takes well under a second. Time and memory grow steeply with the 
 
 ## What's proved, checked and tested
 
-**Proved,** for every plan that gets an answer:
-- No tier holds two cartons that overlap. A carton is kept out of a tier only if it overlaps another or
-  differs in height.
-- If a stack is recommended, every carton in it, and in every tier that was listed, has its center
-  strictly inside its supports.
-- The number of books is the exact sum over the cartons in the recommended tiers, and those tiers keep
-  to the pallet's height and load limits.
-- In the recommended stack and every shorter one, no effective load that was worked out is above the
-  allowed load. One more tier doesn't pass the same checks.
-- The allowed load is never above the dry strength, and never rises with humidity or the safety factor.
+**Proved,** for every run that gets an answer:
+- A plan that's accepted has the pallet and storage that its lines give, and each tier has just the
+  cartons that its `place` lines lay, with their sizes, weights, strengths and books, turned or not.
+- A plan whose lines put two cartons of a tier on the same ground is refused. A refused plan gets no
+  report, and exits with 2.
+- A pattern fails as unsupported exactly when a carton's center isn't strictly inside its supports, in a
+  listed tier or in a repeat that fits under the height limit. The carton that's named is one of those,
+  in the lowest such tier.
+- Each pattern gets a heading, which says that it fails or gives its recommended tiers and the exact sum
+  of the books in them. After a whole report, the exit code is 0 if no pattern fails, and otherwise 1.
+- The recommended tiers keep to the pallet's height and load limits.
+- The stack that's solved has just the pattern's cartons. They touch wherever they overlap the deck or
+  the tier just below, and nowhere else.
+- In the recommended stack and every shorter one, each carton has an effective load worked out, and none
+  is above its allowed load. An effective load allows for the highest pressure that was worked out
+  anywhere on the carton's lid.
+- One more tier is only turned down if it passes a limit, if an effective load in it is above the allowed
+  load, or if the solver says that it tips or can't be worked out. It only can't be worked out after 200
+  steps, when the equations give no next step, or when a load is too large to count.
+- The allowed load is exactly what the table above and the safety factor give, rounded down to a gram.
+  It's never above the dry strength, and never rises with humidity or the safety factor.
 
-**Checked on every run:** loads are only used once the forces and moments on every carton cancel, to
-a billionth of the weight that it passes down.
+**Checked on every run,** in floating point. It's proved that these checks are made, but only tested that
+they're right:
+- Loads are only used once the forces and moments on every carton cancel, to a billionth of the weight
+  that it passes down.
+- A stack is only said to tip once a way for it to fall has been found.
 
 **Only tested:**
-- The loads themselves, which are worked out in floating point: against cases solved by hand, against
-  the laws of rigid blocks on random stacks, and for lost weight and supports that pull.
-- That a stack said to tip really does, and that a carton said to be unsupported really is.
-- The humidity table's figures, reading the plan, turning a carton, and printing the report.
+- That the solver finds the balance when there is one. So "the tallest safe stack" is proved only given
+  the solver's verdicts. On random stacks, those are compared with statics alone: a stack that's said to
+  stand or to tip does, and one with no verdict couldn't stand on contacts 0.5 mm smaller all round.
+- The pressures and loads themselves, including the part of the effective load that comes from a
+  carton's bottom: against cases solved by hand, against the laws of rigid blocks and the definition
+  above on random stacks, and for lost weight and supports that pull.
+- Which cartons are listed as most loaded, and which one is said to crush or to tip.
+- That a plan with no mistake is accepted, that mistakes such as a misspelled word are refused, and the
+  messages for them.
+- All that's printed apart from each pattern's heading.
