@@ -84,7 +84,8 @@ fn report_error(exit_code: u8, message: Str) -> u8 {
 }
 
 fn main() -> u8 {
-  // The report is on the plan that was read, and a refused plan gets none.
+  // A plan that's read gets its own report, and a refused plan gets none.
+  claim after read_plan(_) returned _ { print_report called }
   claim before print_report(reported, _) { last read_plan returned found and found == reported }
   claim if read_plan failed _ { result == 2 }
   claim every print_report returned is_usable {
