@@ -55,6 +55,18 @@ test "a stack that tips on the way up isn't saved by a later tier" {
   expect best.tiers == 2 and best.obstacle is :tips(Block { level: 1, .. })
 }
 
+test "a light sheet is stacked, though it has to tilt far to reach a heavy post" {
+  sheet = Carton { ..novels, length: 1000, width: 1000, weight: 1, strength: 100_000_000 }
+  base = Carton { ..sheet, length: 377, weight: 10 }
+  post = Carton { ..sheet, length: 1, width: 1, weight: 100_000 }
+  tiers: List<List<Placement>> = [
+    [place(0, 0, base), place(814, 71, post)],
+    [place(-123, -20, sheet)],
+  ]
+  best = recommended(tiers, pallet: Pallet { ..roomy_pallet, max_height: 400 })
+  expect best.tiers == 2 and best.obstacle == :too_tall(600)
+}
+
 test "an unsupported carton fails the pattern, even above the height limit" {
   pallet = Pallet { ..roomy_pallet, max_height: 200 }
   expect advise(pallet, dry, pattern_of([[place(0, 0)], [place(200, 0)]])) is :unsupported(_)
