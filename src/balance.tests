@@ -204,6 +204,32 @@ test "cartons from a gram to a hundred tonnes get a verdict, unless they're on a
   expect is_settled or not statics.can_stand(stack, 0.5)
 }
 
+// A sheet whose center is near the edge of its base, and whose far side is on a post that has sunk
+// under its own weight. The sheet tilts to reach the post, and touches only a sliver of the base.
+fn tilted_sheet(edit rng: random.Rng) -> Pattern {
+  loop {
+    sheet = Carton { ..novels, length: 1000, width: 1000, weight: 10.pow(rng.between(0, 2)) }
+    base = Carton { ..sheet, length: rng.between(300, 600) }
+    side = 10.pow(rng.between(0, 2))
+    post = Carton { ..novels, length: side, width: side, weight: 10.pow(rng.between(3, 8)) }
+    pattern = pattern_of([
+      [place(0, 0, base), place(rng.between(700, 1000), rng.between(0, 900), post)],
+      [place(base.length - 500 + rng.between(-3, 3), rng.between(-300, 300), sheet)],
+    ])
+
+    if support.find_unsupported(roomy_pallet, pattern, 2) is none { return pattern }
+  }
+}
+
+// The seeds are fixed, since about 1 in 300,000 of these is too fine for floats to balance to a
+// billionth. That one had 100 tonnes on a square millimeter, and a sliver 0.002 mm wide.
+test "a stack that can stand is settled, even if only a sliver of a contact bears" {
+  for seed in 0..1000 {
+    var rng = random.new(seed)
+    expect_verdict_of_statics(Stack(roomy_pallet, tilted_sheet(edit rng), 2))
+  }
+}
+
 test "the check of the balance refuses a force or a moment that's off by a millionth" {
   stack = Stack(roomy_pallet, pattern_of([[place(0, 0)]]), 2)
   pressure = 10_000.0 / (400.0 * 300.0)
