@@ -100,11 +100,12 @@ fn advanced(squeezes: [Plane], changes: [Plane], length: F64) -> List<Plane> {
 
 // The moves that would balance the stack if the same springs stayed in touch.
 //
-// A carton that has lifted off would leave the equations with no answer, so parted springs keep a
-// trace of their stiffness here. That only steers the search, and has no part in the balance.
+// A carton that has lifted off leaves the equations with no answer, and then parted springs keep a
+// trace of their stiffness. That only steers the search, and has no part in the balance. It's a
+// last resort, since even a trace of a whole patch can be far stiffer than a sliver that touches.
 fn newton_step(stack: Stack, squeezes: [Plane]) -> List<Plane>? {
   pushes = unbalanced_pushes(stack, squeezes).flat_map(push => [push.x, push.y, push.z])
-  for trace in [1e-12, 1e-9, 1e-6, 1e-3] {
+  for trace in [0.0, 1e-12, 1e-9, 1e-6, 1e-3] {
     moves = stiffness(stack, squeezes, trace).solve(copy pushes) else continue
     return moves.chunks(3).map(move => vec3(move[0], move[1], move[2]))
   }
