@@ -55,6 +55,18 @@ test "a stack that tips on the way up isn't saved by a later tier" {
   expect best.tiers == 2 and best.obstacle is :tips(Block { level: 1, .. })
 }
 
+test "a pile of small cartons that stands isn't blamed when the pile beside it tips" {
+  small = Carton { ..novels, length: 150, width: 100, weight: 11_000, strength: 100_000_000 }
+  long = Carton { ..small, length: 600, width: 200, weight: 16_000 }
+  tiers: List<List<Placement>> = [
+    [place(140, 0, small), place(-99, 250, long)],
+    [place(205, 0, small), place(97, 250, long)],
+    [place(207, 0, small), place(383, 250, long)],
+  ]
+  best = recommended(tiers, pallet: Pallet { ..roomy_pallet, max_height: 600 })
+  expect best.obstacle == :tips(Block { level: 1, placement: place(97, 250, long) })
+}
+
 test "a light sheet is stacked, though it has to tilt far to reach a heavy post" {
   sheet = Carton { ..novels, length: 1000, width: 1000, weight: 1, strength: 100_000_000 }
   base = Carton { ..sheet, length: 377, weight: 10 }
