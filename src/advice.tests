@@ -2,6 +2,7 @@ import random
 import ./layout { Carton, Placement }
 import ./samples { novels, pattern_of, place, random_pattern, roomy_pallet }
 import ./storage { Humidity }
+import ./units { Position }
 
 const dry = Storage { humidity: 50 }
 
@@ -105,4 +106,39 @@ test "damper storage never gives more tiers, and the books add up" (
   expect recommended(tiers, Storage { humidity: max(a, b) }, pallet).tiers <= drier.tiers
   expect drier.totals.cartons == drier.loads.size
   expect drier.totals.books == drier.loads.sum(load => Int(load.block.placement.carton.books))
+}
+
+// Four cartons of one size, each set off to the right of the one below but still supported by it.
+fn leaning_pile(edit rng: random.Rng, y: Position) -> List<Placement> {
+  length = [30, 100, 200, 600][rng.below(4)]
+  var pile = List<Placement>(), x = rng.between(0, 100)
+  for _ in 0..4 {
+    weight = rng.between(1000, 25_000)
+    pile.push(place(x, y, Carton { ..novels, length, weight, strength: 100_000_000 }))
+    x += rng.between(0, length / 2 - 1)
+  }
+
+  pile
+}
+
+// Whether the joint center of a carton and all those above it is past the end of the one below.
+fn topples_at(pile: [Placement], level: Int) -> Bool {
+  end = pile[level - 1].x + pile[level - 1].carton.length
+  pile[level..].sum(it => it.carton.weight * (2 * it.x + it.carton.length - 2 * end)) > 0
+}
+
+test "the carton that's said to tip is one that falls, whatever stands beside it" (seed: u32) {
+  var rng = random.new(seed)
+  piles = [0, 350, 700].map(y => leaning_pile(edit rng, y))
+  var tiers = List.filled_by(4, level => piles.map(pile => pile[level]))
+
+  // The piles may also share a base, through which each one tilts the others.
+  base = Carton { ..novels, length: 1200, width: 1000, strength: 100_000_000 }
+  bases = each(0, 1)
+  if bases == 1 { tiers.insert(0, [place(0, 0, base)]) }
+
+  best = recommended(tiers, pallet: Pallet { ..roomy_pallet, max_height: 200 * (4 + bases) })
+  :tips(named) = best.obstacle else return
+  pile = piles[named.placement.y / 350][..best.tiers + 1 - bases]
+  expect any level in 1..=named.level - bases { topples_at(pile, level) }
 }
