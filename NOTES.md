@@ -42,3 +42,5 @@ SPEC.md leaves these open. Each says what the program does until the owner decid
   to the lower tier and then to the plan's order. Cartons that carry nothing aren't listed.
 - If several cartons would crush, the one that's named is the first by that ranking. A carton that's
   allowed no load at all comes before any other.
+- The carton that's said to tip is one that goes over even if all the cartons before it, from the bottom
+  up and in the plan's order, are held still. If several would, it's the last of them.

@@ -90,6 +90,8 @@ A usual pallet takes well under a second. Time and memory grow steeply with the 
 - One more tier is only turned down if it passes a limit, if an effective load in it is above the allowed
   load, or if the solver says that it tips or can't be worked out. It only can't be worked out after 200
   steps, when the equations give no next step, or when a load is too large to count.
+- The carton that's said to tip is one that the solver's verdict turns on: the stack tips with all the
+  cartons before it held still, and not if that one is held too.
 - The allowed load is exactly what the table above and the safety factor give, rounded down to a gram.
   It's never above the dry strength, and never rises with humidity or the safety factor.
 
@@ -106,7 +108,8 @@ they're right:
 - The pressures and loads themselves, including the part of the effective load that comes from a
   carton's bottom: against cases solved by hand, against the laws of rigid blocks and the definition
   above on random stacks, and for lost weight and supports that pull.
-- Which cartons are listed as most loaded, and which one is said to crush or to tip.
+- Which cartons are listed as most loaded, and which one is said to crush.
+- How cartons are held still, and so that the one said to tip really falls.
 - That a plan with no mistake is accepted, that mistakes such as a misspelled word are refused, and the
   messages for them.
 - All that's printed apart from each pattern's heading.

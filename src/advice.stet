@@ -1,4 +1,5 @@
 // Decides how many tiers of a pattern a pallet can safely hold.
+import ./balance
 import ./layout { Pallet, Pattern }
 import ./loads { Load }
 import ./stack { Block, Stack }
@@ -101,7 +102,8 @@ fn assess(pallet: Pallet, storage: Storage, pattern: Pattern, tiers: Size) -> As
   claim match result {
     :safe(found) => loads.solve(whole) returns solved and solved == found
     :unsafe(:crushes(load)) => loads.solve(whole) returns solved and solved.has(load)
-    :unsafe(:tips(block)) => loads.solve(whole) fails :tips(at) and whole.blocks.get(at) == block
+    :unsafe(:tips(block)) =>
+      loads.solve(whole) fails :tips and block == whole.blocks[balance.find_falling(whole)]
     :unsafe(:unsettled) => loads.solve(whole) fails :unsettled
     :unsafe(:too_tall(height)) => height == height_of(pattern, tiers) and height > pallet.max_height
     :unsafe(:too_heavy(weight)) =>
@@ -117,7 +119,7 @@ fn assess(pallet: Pallet, storage: Storage, pattern: Pattern, tiers: Size) -> As
   built = Stack(pallet, pattern, tiers)
   found = loads.solve(built) catch collapse {
     return match collapse {
-      :tips(at) => :unsafe(:tips(built.blocks[at]))
+      :tips => :unsafe(:tips(built.blocks[balance.find_falling(built)]))
       :unsettled => :unsafe(:unsettled)
     }
   }

@@ -6,9 +6,9 @@ import ./contact { Plane, Point, Push, Springs }
 import ./skyline
 import ./stack { Patch, Stack }
 
-// `tips` holds the position of a block that goes over. A stack that's `unsettled` wasn't shown
-// either to stand or to tip, which happens when it's balanced on an edge.
-pub type Collapse = tips(Size) | unsettled
+// A stack that's `unsettled` wasn't shown either to stand or to tip, which happens when it's
+// balanced on an edge.
+pub type Collapse = tips | unsettled
 
 // The force that may be left over on a carton, as a share of what it passes down.
 const tolerance = 1e-9
@@ -25,7 +25,7 @@ pub fn settle(stack: Stack) -> List<Plane> {
   }
 
   // It only says that a stack tips once it has found a way for it to fall.
-  claim if fails :tips(_) {
+  claim if fails :tips {
     last shows_tipping(tried, moves, changes) returned true
       and tried == stack
       and identical(changes, squeezes_from(stack, moves))
@@ -40,7 +40,7 @@ pub fn settle(stack: Stack) -> List<Plane> {
 
     moves = newton_step(stack, squeezes) else break
     changes = squeezes_from(stack, moves)
-    if shows_tipping(stack, moves, changes) { fail Collapse.tips(lowest_toppling(moves)) }
+    if shows_tipping(stack, moves, changes) { fail Collapse.tips }
     squeezes = advanced(squeezes, changes, step_length(stack, squeezes, moves, changes))
   }
 
@@ -167,7 +167,7 @@ fn rate_of_descent(stack: Stack, squeezes: [Plane], moves: [Plane]) -> F64 {
 }
 
 // In a balanced stack, the work that gravity does over any moves equals the work done on the
-// patches. The patches under a tier carry exactly the weight from there up, so they can take no
+// patches. The patches under a tier carry at most the weight from there up, so they can take no
 // more work than that weight times their deepest squeeze. If gravity does more, no balance exists.
 fn shows_tipping(stack: Stack, moves: [Plane], changes: [Plane]) -> Bool {
   top = stack.blocks.last() else return false
@@ -189,9 +189,29 @@ fn shows_tipping(stack: Stack, moves: [Plane], changes: [Plane]) -> Bool {
   excess_work > 0.0
 }
 
-// The cartons above a toppling one tilt with it, so the lowest that tilts much is the one to name.
-fn lowest_toppling(moves: [Plane]) -> Size {
-  var steepest = 0.0
-  for move in moves { steepest = max(steepest, move.xy().length()) }
-  moves.find_where(move => move.xy().length() >= steepest / 2.0) else panic("one is the steepest")
+// The position of a block that goes over, in a stack that tips. How far blocks tilt wouldn't tell,
+// since a small one that stands can tilt more than a large one that has begun to fall.
+pub fn find_falling(stack: Stack) -> Size {
+  require stack.blocks.size > 0
+  proved require settle(stack) fails :tips
+  claim result < stack.blocks.size
+
+  // The stack tips with all the blocks before that one held still, but not if it's held too.
+  claim settle(stack.holding(result)) fails :tips
+  claim if result + 1 < stack.blocks.size { settle(stack.holding(result + 1)) never fails :tips }
+
+  var too_few: Size = 0, enough = stack.blocks.size
+  while enough - too_few > 1 {
+    held = (too_few + enough) / 2
+    if is_tipping(stack.holding(held)) { too_few = held } else { enough = held }
+  }
+
+  too_few
+}
+
+fn is_tipping(stack: Stack) -> Bool {
+  claim result == (settle(stack) fails :tips)
+
+  _ = settle(stack) catch collapse { return collapse is :tips }
+  false
 }

@@ -12,6 +12,13 @@ fn forces(tiers: [List<Placement>]) -> List<F64> {
   List.filled_by(squeezes.size, at => contact.push(stack.patches[at].area, squeezes[at]).z.round())
 }
 
+// The position of the block that's said to fall, in a stack that has to tip.
+fn falling(tiers: [List<Placement>]) -> Size {
+  stack = Stack(roomy_pallet, pattern_of(tiers), tiers.size)
+  expect settle(stack) fails :tips
+  find_falling(stack)
+}
+
 test "a column passes its weight straight down" {
   expect forces([[place(0, 0)], [place(0, 0)], [place(0, 0)]]) == [30_000.0, 20_000.0, 10_000.0]
 }
@@ -35,7 +42,7 @@ test "a support that would have to pull carries nothing" {
 
 test "cartons that each stand on the one below can still tip together" {
   expect forces([[place(0, 0)], [place(130, 0)], [place(260, 0)]]) == [30_000.0, 20_000.0, 10_000.0]
-  expect forces([[place(0, 0)], [place(134, 0)], [place(268, 0)]]) fails :tips(1)
+  expect falling([[place(0, 0)], [place(134, 0)], [place(268, 0)]]) == 1
 }
 
 test "the carton that's named is the lowest that falls, and not a steady one beside or below it" {
@@ -48,7 +55,7 @@ test "the carton that's named is the lowest that falls, and not a steady one bes
     tiers.push(tier)
   }
 
-  expect forces(tiers) fails :tips(named) and named == 2 * steady_tiers + leaning_at
+  expect falling(tiers) == 2 * steady_tiers + leaning_at
 }
 
 test "two cartons whose joint center is exactly on an edge don't count as standing" {
@@ -148,7 +155,7 @@ fn expect_lawful(stack: Stack, squeezes: [Plane]) {
 test "ragged stacks settle lawfully, or are shown to tip" (seed: u32) {
   var rng = random.new(seed)
   stack = Stack(roomy_pallet, random_pattern(edit rng), rng.between(1, 10))
-  expect_lawful(stack, settle(stack) catch :tips(_) { return })
+  expect_lawful(stack, settle(stack) catch :tips { return })
 }
 
 // A few of these balance on a strip far thinner than a hair, where the search gives up.
@@ -200,7 +207,7 @@ test "cartons from a gram to a hundred tonnes get a verdict, unless they're on a
     })))
 
   stack = Stack(roomy_pallet, pattern_of(tiers), rng.between(1, 7))
-  is_settled = (settle(stack).size > 0) catch collapse { collapse is :tips(_) }
+  is_settled = (settle(stack).size > 0) catch collapse { collapse is :tips }
   expect is_settled or not statics.can_stand(stack, 0.5)
 }
 

@@ -37,8 +37,7 @@ pub fn solve(stack: Stack) -> List<Load> {
   }
 
   // It adds no verdict of its own, except on a load that's too large to count.
-  claim if fails :tips(block) { balance.settle(stack) fails :tips(found) and found == block }
-  claim if balance.settle(stack) fails :tips(_) { fails :tips(_) }
+  claim (fails :tips) == (balance.settle(stack) fails :tips)
   claim if fails :unsettled { balance.settle(stack) fails :unsettled or to_grams failed _ }
 
   // Nothing presses harder on a lid than that carton's effective load would.

@@ -75,7 +75,7 @@ fn effective_load_model(stack: Stack, squeezes: [contact.Plane], block: Size) ->
 test "each effective load matches the worst point of its carton's top or bottom" (seed: u32) {
   var rng = random.new(seed)
   stack = Stack(roomy_pallet, random_pattern(edit rng), rng.between(2, 8))
-  squeezes = balance.settle(stack) catch :tips(_) { return }
+  squeezes = balance.settle(stack) catch :tips { return }
   for at, load in solve(stack) {
     // It's rounded to a gram, and the forces only balance to a billionth.
     expected = effective_load_model(stack, squeezes, at)
@@ -86,7 +86,7 @@ test "each effective load matches the worst point of its carton's top or bottom"
 test "no weight is lost or made on the way down" (seed: u32) {
   var rng = random.new(seed)
   stack = Stack(roomy_pallet, random_pattern(edit rng), rng.between(1, 8))
-  found = solve(stack) catch :tips(_) { return }
+  found = solve(stack) catch :tips { return }
   shares = found.flat_map(load => load.shares)
   for load in found {
     // Each figure is rounded, by up to half a gram.
@@ -106,7 +106,7 @@ test "swapping x and y changes no load" (seed: u32) {
   swapped = tiers.map(tier => tier.map(it => Placement { ..it, x: it.y, y: it.x, is_turned: true }))
   pallet = Pallet { ..roomy_pallet, length: roomy_pallet.width, width: roomy_pallet.length }
 
-  found = solve(Stack(roomy_pallet, pattern_of(tiers), 4)) catch :tips(_) { return }
+  found = solve(Stack(roomy_pallet, pattern_of(tiers), 4)) catch :tips { return }
   for at, load in solve(Stack(pallet, pattern_of(swapped), 4)) {
     expect (load.carried - found[at].carried).abs() <= 1
     expect (load.effective - found[at].effective).abs() <= 1

@@ -100,6 +100,22 @@ pub fn Stack.new(pallet: Pallet, pattern: Pattern, tiers: Size) -> Stack {
   Stack { blocks, patches }
 }
 
+// The rest of the stack, when its first `count` blocks are held as still as the deck.
+pub fn Stack.holding(self, count: Size) -> Stack {
+  require count <= @blocks.size
+  claim result.blocks == @blocks[count..]
+  claim if count == 0 { result == self }
+
+  Stack {
+    blocks: @blocks[count..],
+    patches: @patches.filter_map(patch => Patch {
+      upper: try Size.of(patch.upper - count),
+      lower: if patch.lower is some(lower) { Size.of(lower - count) } else { none },
+      area: patch.area,
+    }),
+  }
+}
+
 // The tops are just those that a carton at this level may rest on.
 spec fn are_tops_below(
   pallet: Pallet,

@@ -13,3 +13,14 @@ test "each carton touches what's under it in the tier just below" {
     Patch { upper: 4, lower: 2, area: Rectangle.at(450, 0, 150, 300) },
   ]
 }
+
+test "a carton that's held still supports others as the deck does" {
+  pattern = pattern_of([[place(-50, 0), place(450, 0)], [place(200, 0)]])
+  rest = Stack(roomy_pallet, pattern, 2).holding(1)
+  expect rest.blocks.map(block => block.placement) == [place(450, 0), place(200, 0)]
+  expect rest.patches == [
+    Patch { upper: 0, lower: none, area: Rectangle.at(450, 0, 400, 300) },
+    Patch { upper: 1, lower: none, area: Rectangle.at(200, 0, 150, 300) },
+    Patch { upper: 1, lower: 0, area: Rectangle.at(450, 0, 150, 300) },
+  ]
+}
