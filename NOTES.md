@@ -39,7 +39,7 @@ SPEC.md leaves these open. Each says what the program does until the owner decid
 - Loads are rounded to the nearest gram and allowed loads down to one. A load equal to the allowed
   load is safe.
 - "Most loaded" ranks by the share of the allowed load that's used, which is shown rounded up. Ties go
-  to the lower tier and then to the plan's order. Cartons that carry nothing aren't listed.
+  to the lower tier and then to the plan's order. Cartons with no effective load aren't listed.
 - If several cartons would crush, the one that's named is the first by that ranking. A carton that's
   allowed no load at all comes before any other.
 - The carton that's said to tip is one that goes over even if all the cartons before it, from the bottom

@@ -2,7 +2,7 @@ import random
 import ./layout { Carton, Pattern, Placement, Tier }
 import ./statics
 import ./support
-import ./units { Position }
+import ./units { Grams, Length, Position }
 import ./samples { novels, pattern_of, place, random_pattern, roomy_pallet }
 
 // The grams that pass through each patch, with each tier of the pattern used once.
@@ -56,6 +56,25 @@ test "the carton that's named is the lowest that falls, and not a steady one bes
   }
 
   expect falling(tiers) == 2 * steady_tiers + leaning_at
+}
+
+test "of several cartons that would each fall, the last is named" {
+  expect falling([0, 140, 280].map(x => [place(x, 0), place(x, 500)].list())) == 3
+  expect falling([0, 140, 280, 420].map(x => [place(x, 0)].list())) == 2
+}
+
+fn sized(length: Length, width: Length, weight: Grams) -> Carton {
+  Carton { ..novels, length, width, weight }
+}
+
+// The weights and sizes are so unequal that the least trace of stiffness is lost to rounding.
+test "a light pile is shown to fall, even beside one that's thousands of times as heavy" {
+  tiers: List<List<Placement>> = [
+    [place(837, 817, sized(5, 5, 1)), place(10, 974, sized(5, 2, 10))],
+    [place(837, 768, sized(5, 100, 10_000)), place(-37, 925, sized(100, 100, 1))],
+    [place(-34, 483, sized(100, 1000, 1))],
+  ]
+  expect falling(tiers) == 3
 }
 
 test "two cartons whose joint center is exactly on an edge don't count as standing" {

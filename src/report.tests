@@ -63,6 +63,16 @@ test "ties go to the lower tier, and then to the plan's order" {
   ]
 }
 
+test "a carton is listed if it's pressed hard, even by less than half a gram" {
+  // Where four cartons meet, each bears a quarter of a gram on one of its 120,000 square
+  // millimeters.
+  pin = Carton { ..novels, length: 2, width: 2, weight: 1 }
+  four = [place(0, 0), place(400, 0), place(0, 300), place(400, 300)].list()
+  pattern = pattern_of([four, [place(399, 299, pin)]])
+  expect verdict_on(Pallet { ..roomy_pallet, max_height: 400 }, dry, pattern)[5..]
+    == four.map(carton => "{carton} 1 0.0 30.0 100.0 30%")
+}
+
 fn uses_as_much(storage: Storage, load: Load, other: Load) -> Bool {
   load.effective * storage.allowed_load(other.block.placement.carton.strength)
     >= other.effective * storage.allowed_load(load.block.placement.carton.strength)
