@@ -81,9 +81,10 @@ A usual pallet takes well under a second. Time and memory grow steeply with the 
   in the lowest such tier.
 - Each pattern gets a heading, which says that it fails or gives its recommended tiers and the exact sum
   of the books in them. After a whole report, the exit code is 0 if no pattern fails, and otherwise 1.
+  If writing the report fails, it's 3.
 - The recommended tiers keep to the pallet's height and load limits.
 - The stack that's solved has just the pattern's cartons. They touch wherever they overlap the deck or
-  the tier just below, and nowhere else.
+  the tier just below, and nowhere else, and no contact counts twice.
 - In the recommended stack and every shorter one, each carton has an effective load worked out, and none
   is above its allowed load. An effective load allows for the highest pressure that was worked out
   anywhere on the carton's lid.

@@ -88,6 +88,7 @@ fn main() -> u8 {
   claim after read_plan(_) returned _ { print_report called }
   claim before print_report(reported, _) { last read_plan returned found and found == reported }
   claim if read_plan failed _ { result == 2 }
+  claim if print_report failed _ { result == 3 }
   claim every print_report returned is_usable {
     result == if is_usable { 0 } else { 1 }
   }

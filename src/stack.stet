@@ -56,12 +56,28 @@ spec fn has_contacts(pallet: Pallet, blocks: [Block], patches: [Patch], count: I
   }
 }
 
+// The patches are in order of the block above, and then of what's below, so none is there twice.
+spec fn are_in_order(patches: [Patch]) -> Bool {
+  every i in 0..patches.size, j in 0..i { patches[j].is_before(patches[i].upper, patches[i].lower) }
+}
+
+spec fn Patch.is_before(self, upper: Int, lower: Size?) -> Bool {
+  @upper < upper or (@upper == upper and position_of(@lower) < position_of(lower))
+}
+
+spec fn position_of(lower: Size?) -> Int {
+  if lower is some(at) { at } else { -1 }
+}
+
 pub fn Stack.new(pallet: Pallet, pattern: Pattern, tiers: Size) -> Stack {
   claim result.blocks == cartons_in(pattern, tiers)
 
   // No carton leans on anything that isn't there, or is spared a carton that rests on it.
   claim are_contacts(pallet, result.blocks, result.patches)
   claim has_contacts(pallet, result.blocks, result.patches, result.blocks.size)
+
+  // A contact that was there twice would seem to press half as hard.
+  claim are_in_order(result.patches)
 
   var blocks = List<Block>(), patches = List<Patch>()
   var supports: List<(Size?, Rectangle)> = [(none, pallet.deck())]
@@ -70,6 +86,10 @@ pub fn Stack.new(pallet: Pallet, pattern: Pattern, tiers: Size) -> Stack {
     invariant every block in blocks { block.level < level }
     invariant are_tops_below(pallet, blocks, level, supports)
     invariant are_contacts(pallet, blocks, patches)
+    invariant are_in_order(patches)
+    invariant every i in 0..supports.size, j in 0..i {
+      position_of(supports[j].0) < position_of(supports[i].0)
+    }
 
     var tops = List<(Size?, Rectangle)>()
     for at, placement in pattern.tier_at(level).placements {
@@ -77,6 +97,12 @@ pub fn Stack.new(pallet: Pallet, pattern: Pattern, tiers: Size) -> Stack {
         == cartons_in(pattern, level)
           + pattern.tier_at(level).placements[..at].map(each => Block { level, placement: each })
       invariant has_contacts(pallet, blocks, patches, blocks.size)
+      invariant are_in_order(patches)
+      invariant every patch in patches { patch.upper < blocks.size }
+      invariant every (each, _) in tops { position_of(each) < blocks.size }
+      invariant every i in 0..tops.size, j in 0..i {
+        position_of(tops[j].0) < position_of(tops[i].0)
+      }
 
       upper = blocks.size
       footprint = placement.footprint()
@@ -84,6 +110,11 @@ pub fn Stack.new(pallet: Pallet, pattern: Pattern, tiers: Size) -> Stack {
       for done, (lower, top) in supports {
         invariant are_contacts(pallet, blocks, patches)
         invariant has_contacts(pallet, blocks, patches, upper)
+        invariant are_in_order(patches)
+        invariant every patch in patches, later in done..supports.size {
+          patch.is_before(upper, supports[later].0)
+        }
+
         invariant every (each, outline) in supports[..done] {
           if footprint.overlaps(outline) { has_patch(patches, upper, each) }
         }
