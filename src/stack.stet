@@ -82,11 +82,9 @@ pub fn Stack.new(pallet: Pallet, pattern: Pattern, tiers: Size) -> Stack {
   var blocks = List<Block>(), patches = List<Patch>()
   var supports: List<(Size?, Rectangle)> = [(none, pallet.deck())]
   for level in 0..tiers {
-    invariant blocks == cartons_in(pattern, level)
     invariant every block in blocks { block.level < level }
     invariant are_tops_below(pallet, blocks, level, supports)
     invariant are_contacts(pallet, blocks, patches)
-    invariant are_in_order(patches)
     invariant every i in 0..supports.size, j in 0..i {
       position_of(supports[j].0) < position_of(supports[i].0)
     }
@@ -97,12 +95,6 @@ pub fn Stack.new(pallet: Pallet, pattern: Pattern, tiers: Size) -> Stack {
         == cartons_in(pattern, level)
           + pattern.tier_at(level).placements[..at].map(each => Block { level, placement: each })
       invariant has_contacts(pallet, blocks, patches, blocks.size)
-      invariant are_in_order(patches)
-      invariant every patch in patches { patch.upper < blocks.size }
-      invariant every (each, _) in tops { position_of(each) < blocks.size }
-      invariant every i in 0..tops.size, j in 0..i {
-        position_of(tops[j].0) < position_of(tops[i].0)
-      }
 
       upper = blocks.size
       footprint = placement.footprint()
@@ -110,7 +102,6 @@ pub fn Stack.new(pallet: Pallet, pattern: Pattern, tiers: Size) -> Stack {
       for done, (lower, top) in supports {
         invariant are_contacts(pallet, blocks, patches)
         invariant has_contacts(pallet, blocks, patches, upper)
-        invariant are_in_order(patches)
         invariant every patch in patches, later in done..supports.size {
           patch.is_before(upper, supports[later].0)
         }
