@@ -6,6 +6,18 @@ SPEC.md leaves these open. Each says what the program does until the owner decid
 - **When does a carton crush?** Total load alone wouldn't show the harm of a gap or an overhang, so a
   carton is judged at its hardest-pressed point. It takes no account of corners being stronger than
   the middle of a lid, so it may overrate interlocked patterns. It hasn't been compared with crush tests.
+- **How much of the pressure under a carton is due to its load?** It's split between the load and the
+  carton's own weight in proportion, which understates a load that's off center. A 20 kg carton, 400 mm
+  long, that overhangs by 100 mm, with 10 kg on it 60 mm further out, has an effective load of 33 kg.
+  Counting all the pressure that the load adds would give 47 kg, and fewer tiers.
+- **Must a tier that's half built be safe?** Only whole tiers are checked. If one carton balances
+  another, the stack can tip or crush when just one is on, while it's built or picked. Checking after
+  each carton would need staff to keep to an order.
+- **Should a repeat that's never built fail the pattern?** It does if it's unsupported and fits under
+  `max-height`, even when `max-load` or crushing stops the stack below it. So raising `max-height` can
+  turn a good stack into FAILS. The alternative is to recommend the tiers below the repeat.
+- **Should a very large plan be refused?** None is, but a slip such as centimeters for millimeters can
+  be slow: two tiers of 2,500 cartons take over a minute and 400 MB, and 10,000 tiers of one over a minute.
 - **How much does damp weaken a carton?** The table is a rule of thumb for corrugated board. It
   should be checked against the carton supplier's figures.
 - **Is a carton that bridges a gap supported?** Yes, if its center is inside the outline around all of
@@ -34,6 +46,7 @@ SPEC.md leaves these open. Each says what the program does until the owner decid
 - A stack so near to tipping that its loads can't be worked out counts as unsafe, and the report says so.
 - The search stops at the first unsafe stack, even if another tier on top would steady it.
 - A pattern also fails if not even one tier is safe and within the pallet's limits.
+- A line ends with LF or CR LF. A lone CR doesn't end it, even in a comment.
 - One mistake, such as an overlap, refuses the whole plan. A failed pattern doesn't stop the others.
 - A carton's own weight doesn't count against its strength.
 - Loads are rounded to the nearest gram and allowed loads down to one. A load equal to the allowed

@@ -23,7 +23,8 @@ Part of the report, with `--top 2`:
       novels at (-40, 300)     1        58.0          85.9        95.2   91%
 
 It exits with 0 if every pattern gives a stack, 1 if a pattern fails, 2 if the plan or the command
-line is refused, and 3 if the report couldn't be written.
+line is refused, and 3 if the report couldn't be written. If the reader of a pipe goes away, as `head`
+does, it ends quietly with 141.
 
 ## Writing a plan
 
@@ -54,9 +55,11 @@ Each carton is a rigid block that can sink and tilt. Wherever it overlaps the de
 there's a bed of springs that push but never pull. The whole stack is solved at once.
 
 A carton's **effective load** is the evenly spread load that would press as hard as its real load does
-at the worst point of its top or bottom. In a straight column that's just the weight above. A gap or
-an overhang makes it larger. It has to stay within the **allowed load**, which is the carton's strength
-times the share below (in a straight line between columns), divided by the safety factor.
+at the worst point of its top or bottom. The pressure on its bottom is split in proportion between that
+load and its own weight, which doesn't count. In a straight column the effective load is just the
+weight above. A gap or an overhang makes it larger. It has to stay within the **allowed load**, which is
+the carton's strength times the share below (in a straight line between columns), divided by the safety
+factor.
 
 | Humidity, % | up to 50 | 55 | 60 | 65 | 70 | 75 | 80 | 85 | 90 | 95 | 100 |
 |-|-|-|-|-|-|-|-|-|-|-|-|
@@ -81,7 +84,7 @@ A usual pallet takes well under a second. Time and memory grow steeply with the 
   in the lowest such tier.
 - Each pattern gets a heading, which says that it fails or gives its recommended tiers and the exact sum
   of the books in them. After a whole report, the exit code is 0 if no pattern fails, and otherwise 1.
-  If writing the report fails, it's 3.
+  If writing the report fails, other than by a closed pipe, it's 3.
 - The recommended tiers keep to the pallet's height and load limits.
 - The stack that's solved has just the pattern's cartons. They touch wherever they overlap the deck or
   the tier just below, and nowhere else, and no contact counts twice.
@@ -106,6 +109,7 @@ they're right:
 - That the solver finds the balance when there is one. So "the tallest safe stack" is proved only given
   the solver's verdicts. On random stacks, those are compared with statics alone: a stack that's said to
   stand or to tip does, and one with no verdict couldn't stand on contacts 0.5 mm smaller all round.
+  The one known exception is a gram beside 100 tonnes on a square millimeter, which can get no verdict.
 - The pressures and loads themselves, including the part of the effective load that comes from a
   carton's bottom: against cases solved by hand, against the laws of rigid blocks and the definition
   above on random stacks, and for lost weight and supports that pull.

@@ -1,5 +1,5 @@
 // The pallet command. It exits with 1 if a pattern fails, with 2 if the command line or the plan is
-// refused, and with 3 if the report couldn't be written.
+// refused, and with 3 if the report couldn't be written. A closed pipe ends it with 141.
 import cli
 import io
 import printf
