@@ -113,7 +113,7 @@ test "a single pile tips just when statics says so" (shifts: List<Shift>) {
 // Scatters cartons of very unequal weights, so that many are near to
 // tipping.
 fn precarious_pattern(edit rng: random.Rng) -> Pattern {
-  var tiers = List<Tier>(), supports = [roomy_pallet.deck()].list()
+  var tiers = List<Tier>(), supports = roomy_pallet.deck().parts
   while tiers.size < 7 {
     var tier: Tier? = none
     for _ in 0..12 {

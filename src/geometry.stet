@@ -42,3 +42,46 @@ pub fn Rectangle.intersection(self, other: Rectangle) -> Rectangle? {
     back: min(@back, other.back),
   }
 }
+
+// Ground that may have gaps in it, such as a deck of boards.
+pub type Region { pub readonly parts: List<Rectangle> }
+  // No two parts overlap, so no ground counts twice.
+  claim every i in 0..@parts.size, j in 0..i { not @parts[i].overlaps(@parts[j]) }
+
+// Why a rectangle can't join a region.
+pub data Overlap { other: Rectangle }
+
+pub fn Region.empty() -> Region { Region { parts: [] } }
+
+pub fn Region.of(whole: Rectangle) -> Region {
+  claim result.parts == [whole]
+
+  Region { parts: [whole] }
+}
+
+pub spec fn Region.covers(self, x: Int, y: Int) -> Bool {
+  any part in @parts { part.covers(x, y) }
+}
+
+pub fn Region.add(edit self, part: Rectangle) {
+  claim fails == any other in old @parts { part.overlaps(other) }
+  claim @parts == if succeeds { old @parts + [part] } else { old @parts }
+
+  if @parts.first_where(other => part.overlaps(other)) is some(other) { fail Overlap { other } }
+  @parts.push(part)
+}
+
+pub fn Region.intersection(self, other: Region) -> Region {
+  claim every x: Int, y: Int {
+    result.covers(x, y) == (@covers(x, y) and other.covers(x, y))
+  }
+
+  var parts = List<Rectangle>()
+  for mine in @parts {
+    for theirs in other.parts {
+      if mine.intersection(theirs) is some(both) { parts.push(both) }
+    }
+  }
+
+  Region { parts }
+}

@@ -1,5 +1,5 @@
 // What staff describe: the pallet, the kinds of carton, and where cartons go in each tier.
-import ./geometry { Rectangle }
+import ./geometry { Rectangle, Region }
 import ./units { Grams, Length, Position }
 
 pub const max_books = 1_000_000
@@ -87,12 +87,25 @@ pub data Pattern { name: Text, tiers: List<Tier> } where tiers.size > 0
 pub fn Pattern.tier_at(self, level: Size) -> read Tier { @tiers[level % @tiers.size] }
 
 // The limits are on the cartons alone, without the pallet's own height and weight.
-pub data Pallet { length: Length, width: Length, max_height: Length, max_load: Grams? = none }
+pub data Pallet {
+  length: Length,
+  width: Length,
+  max_height: Length,
+  max_load: Grams? = none,
+  boards: Region = Region.empty(),
+}
 
-pub fn Pallet.deck(self) -> Rectangle {
+pub fn Pallet.outline(self) -> Rectangle {
   claim every x: Int, y: Int {
     result.covers(x, y) == (0 <= x < @length and 0 <= y < @width)
   }
 
   Rectangle.at(0, 0, @length, @width)
+}
+
+// What the bottom tier can rest on. With no boards, it's solid.
+pub fn Pallet.deck(self) -> Region {
+  claim result.parts == if @boards.parts.is_empty() { [@outline()] } else { @boards.parts }
+
+  if @boards.parts.is_empty() { Region.of(@outline()) } else { @boards }
 }

@@ -3,7 +3,7 @@ import ./balance { Collapse }
 import ./contact
 import ./stack { Block, Stack }
 
-// Weight that a carton passes to one below it, or to the deck if `onto` is none.
+// Weight that a carton passes to one below it, or to the whole deck if `onto` is none.
 pub data Share { onto: Block?, grams: Int }
 
 // `carried` is the weight on the carton's top. `effective` is the evenly spread load that would
@@ -52,7 +52,7 @@ pub fn solve(stack: Stack) -> List<Load> {
   squeezes = balance.settle(stack)
   var tops = List.filled(stack.blocks.size, Face {})
   var bottoms = List.filled(stack.blocks.size, Face {})
-  var shares = List.filled(stack.blocks.size, List<Share>())
+  var passed = List.filled(stack.blocks.size, List<Passed>())
   for at, patch in stack.patches {
     invariant every done in 0..at {
       if stack.patches[done].lower is some(lower) {
@@ -66,8 +66,7 @@ pub fn solve(stack: Stack) -> List<Load> {
     peak_pressure = contact.peak_pressure(patch.area, squeezes[at])
     bottoms[patch.upper].press(force, peak_pressure)
     if patch.lower is some(lower) { tops[lower].press(force, peak_pressure) }
-    onto = patch.lower.map(lower => stack.blocks[lower])
-    shares[patch.upper].push(Share { onto, grams: to_grams(force) })
+    pass_down(edit passed[patch.upper], patch.lower, force)
   }
 
   var loads = List<Load>()
@@ -79,10 +78,27 @@ pub fn solve(stack: Stack) -> List<Load> {
 
     pressure = worst_pressure(tops[at], bottoms[at])
     effective = to_grams(pressure * F64(block.placement.footprint().area()))
-    loads.push(Load { block, carried: to_grams(tops[at].force), effective, shares: shares[at] })
+    shares = passed[at].map(it => Share {
+      onto: it.lower.map(lower => stack.blocks[lower]),
+      grams: to_grams(it.force),
+    })
+
+    loads.push(Load { block, carried: to_grams(tops[at].force), effective, shares })
   }
 
   loads
+}
+
+// A Share that isn't rounded yet.
+type Passed { lower: Size?, force: F64 }
+
+// The patches on one support come one after another, and make a single share.
+fn pass_down(edit passed: List<Passed>, lower: Size?, force: F64) {
+  if edit passed.last() is some(latest) and latest.lower == lower {
+    latest.force += force
+  } else {
+    passed.push(Passed { lower, force })
+  }
 }
 
 // A carton's own books rest on its floor and don't crush its walls, so only the carried part of the

@@ -1,6 +1,7 @@
 import random
+import ./geometry { Rectangle }
 import ./layout { Carton, Pallet, Placement }
-import ./samples { novels, pattern_of, place, random_pattern, roomy_pallet }
+import ./samples { novels, pattern_of, place, random_pattern, region_of, roomy_pallet }
 
 // Each carton's carried and effective loads, with each tier of the pattern used once.
 fn figures(tiers: [List<Placement>]) -> List<(Int, Int)> {
@@ -27,6 +28,19 @@ test "a carton across a gap bears its load on less of its floor" {
   post = Carton { ..novels, length: 100 }
   expect figures([[place(0, 0, post), place(300, 0, post)], [place(0, 0)], [place(0, 0)]])
     == [(10_000, 10_000), (10_000, 10_000), (10_000, 20_000), (0, 0)]
+}
+
+test "a carton on two boards bears its load on just those, and passes it down as one share" {
+  boards = region_of([0, 200].map(y => Rectangle.at(0, y, 1200, 100)))
+  bottom = solve(Stack(Pallet { ..roomy_pallet, boards }, pattern_of([[place(0, 0)]]), 2))[0]
+  expect bottom.effective == 15_000 and bottom.shares == [Share { onto: none, grams: 20_000 }]
+}
+
+test "a share is rounded once, however many boards it's spread over" {
+  boards = region_of([0, 100, 200].map(y => Rectangle.at(0, y, 1200, 100)))
+  pattern = pattern_of([[place(0, 0, Carton { ..novels, weight: 1 })]])
+  expect solve(Stack(Pallet { ..roomy_pallet, boards }, pattern, 1))[0].shares
+    == [Share { onto: none, grams: 1 }]
 }
 
 const small = Carton { ..novels, length: 100, width: 100 }

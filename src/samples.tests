@@ -1,5 +1,6 @@
 // Cartons and patterns that several modules' tests share.
 import random
+import ./geometry { Rectangle, Region }
 import ./layout { Carton, Pallet, Pattern, Placement, Tier }
 import ./support
 import ./units { Position }
@@ -18,6 +19,15 @@ pub const roomy_pallet = Pallet { length: 1200, width: 1000, max_height: 10_000 
 
 pub fn place(x: Position, y: Position, carton: Carton = novels) -> Placement {
   Placement { carton, x, y }
+}
+
+pub fn region_of(parts: [Rectangle]) -> Region {
+  var region = Region.empty()
+  for part in parts {
+    region.add(part) catch _ { panic("a sample's parts don't overlap") }
+  }
+
+  region
 }
 
 pub fn pattern_of(tiers: [List<Placement>]) -> Pattern {

@@ -1,10 +1,11 @@
 // A pattern built up to some number of tiers: its cartons, and the patches where they touch.
-import ./geometry { Rectangle }
+import ./geometry { Rectangle, Region }
 import ./layout { Pallet, Pattern, Placement }
 
 pub data Block { level: Size, placement: Placement }
 
 // `upper` and `lower` are positions in the stack's blocks. A patch with no `lower` is on the deck.
+// A carton has a patch on each board that it touches.
 pub data Patch { upper: Size, lower: Size?, area: Rectangle }
 
 // The blocks are in order from the bottom tier up.
@@ -21,44 +22,48 @@ pub spec fn cartons_in(pattern: Pattern, tiers: Size) -> [Block] {
     })
 }
 
-// Where a block touches the deck, or a block in the tier just below.
-spec fn contact_area(pallet: Pallet, blocks: [Block], upper: Size, lower: Size?) -> Rectangle? {
-  block = try blocks.get(upper)
-  if lower is some(at) {
-    below = try blocks.get(at)
-    if below.level + 1 == block.level {
-      block.placement.footprint().intersection(below.placement.footprint())
+// Whether a block touches the deck, or a block in the tier just below, on that square millimeter.
+spec fn touches(
+  pallet: Pallet,
+  blocks: [Block],
+  upper: Size,
+  lower: Size?,
+  x: Int,
+  y: Int,
+) -> Bool {
+  block = blocks.get(upper) else return false
+  block.placement.occupies(x, y)
+    and if lower is some(at) {
+      blocks.get(at) is some(below)
+        and below.level + 1 == block.level
+        and below.placement.occupies(x, y)
     } else {
-      none
+      block.level == 0 and pallet.deck().covers(x, y)
     }
-  } else {
-    if block.level == 0 { block.placement.footprint().intersection(pallet.deck()) } else { none }
+}
+
+spec fn has_patch(patches: [Patch], upper: Size, lower: Size?, x: Int, y: Int) -> Bool {
+  any patch in patches {
+    patch.upper == upper and patch.lower == lower and patch.area.covers(x, y)
   }
 }
 
-// Each patch is a real contact.
+// The patches cover every contact, and nothing else.
 spec fn are_contacts(pallet: Pallet, blocks: [Block], patches: [Patch]) -> Bool {
-  every patch in patches {
-    contact_area(pallet, blocks, patch.upper, patch.lower) == patch.area
+  every upper: Size, lower: Size?, x: Int, y: Int {
+    has_patch(patches, upper, lower, x, y) == touches(pallet, blocks, upper, lower, x, y)
   }
 }
 
-spec fn has_patch(patches: [Patch], upper: Size, lower: Size?) -> Bool {
-  any patch in patches { patch.upper == upper and patch.lower == lower }
-}
-
-// Each contact under the first `count` blocks has a patch.
-spec fn has_contacts(pallet: Pallet, blocks: [Block], patches: [Patch], count: Int) -> Bool {
-  every upper: Size, lower: Size? {
-    if upper < count and contact_area(pallet, blocks, upper, lower) is not none {
-      has_patch(patches, upper, lower)
-    }
-  }
-}
-
-// The patches are in order of the block above, and then of what's below, so none is there twice.
+// The patches are in order of the block above, and then of what's below. Those between the same two
+// don't overlap, so no contact is there twice.
 spec fn are_in_order(patches: [Patch]) -> Bool {
-  every i in 0..patches.size, j in 0..i { patches[j].is_before(patches[i].upper, patches[i].lower) }
+  every i in 0..patches.size, j in 0..i {
+    patches[j].is_before(patches[i].upper, patches[i].lower)
+      or (patches[j].upper == patches[i].upper
+        and patches[j].lower == patches[i].lower
+        and not patches[i].area.overlaps(patches[j].area))
+  }
 }
 
 spec fn Patch.is_before(self, upper: Int, lower: Size?) -> Bool {
@@ -74,52 +79,43 @@ pub fn Stack.new(pallet: Pallet, pattern: Pattern, tiers: Size) -> Stack {
 
   // No carton leans on anything that isn't there, or is spared a carton that rests on it.
   claim are_contacts(pallet, result.blocks, result.patches)
-  claim has_contacts(pallet, result.blocks, result.patches, result.blocks.size)
 
   // A contact that was there twice would seem to press half as hard.
   claim are_in_order(result.patches)
 
-  var blocks = List<Block>(), patches = List<Patch>()
-  var supports: List<(Size?, Rectangle)> = [(none, pallet.deck())]
+  var blocks = List<Block>()
   for level in 0..tiers {
-    invariant every block in blocks { block.level < level }
-    invariant are_tops_below(pallet, blocks, level, supports)
-    invariant are_contacts(pallet, blocks, patches)
-    invariant every i in 0..supports.size, j in 0..i {
-      position_of(supports[j].0) < position_of(supports[i].0)
-    }
-
-    var tops = List<(Size?, Rectangle)>()
-    for at, placement in pattern.tier_at(level).placements {
-      invariant blocks
-        == cartons_in(pattern, level)
-          + pattern.tier_at(level).placements[..at].map(each => Block { level, placement: each })
-      invariant has_contacts(pallet, blocks, patches, blocks.size)
-
-      upper = blocks.size
-      footprint = placement.footprint()
-      blocks.push(Block { level, placement })
-      for done, (lower, top) in supports {
-        invariant are_contacts(pallet, blocks, patches)
-        invariant has_contacts(pallet, blocks, patches, upper)
-        invariant every patch in patches, later in done..supports.size {
-          patch.is_before(upper, supports[later].0)
-        }
-
-        invariant every (each, outline) in supports[..done] {
-          if footprint.overlaps(outline) { has_patch(patches, upper, each) }
-        }
-
-        if footprint.intersection(top) is some(area) { patches.push(Patch { upper, lower, area }) }
-      }
-
-      tops.push((upper, footprint))
-    }
-
-    supports = tops
+    blocks.append(pattern.tier_at(level).placements.map(placement => Block { level, placement }))
   }
 
-  Stack { blocks, patches }
+  Stack { patches: find_patches(pallet, blocks), blocks }
+}
+
+fn find_patches(pallet: Pallet, blocks: [Block]) -> List<Patch> {
+  deck = pallet.deck()
+  tops = blocks.map(block => Region.of(block.placement.footprint()))
+  var patches = List<Patch>()
+  for upper, block in blocks {
+    bottom = Region.of(block.placement.footprint())
+    if block.level == 0 {
+      add_patches(edit patches, upper, none, bottom.intersection(deck))
+    }
+
+    for lower in first_at(blocks, block.level - 1)..first_at(blocks, block.level) {
+      add_patches(edit patches, upper, lower, bottom.intersection(tops[lower]))
+    }
+  }
+
+  patches
+}
+
+// The position of the first block that's at that level or above it.
+fn first_at(blocks: [Block], level: Int) -> Size {
+  blocks.partition_point(block => block.level < level)
+}
+
+fn add_patches(edit patches: List<Patch>, upper: Size, lower: Size?, contact: Region) {
+  for area in contact.parts { patches.push(Patch { upper, lower, area }) }
 }
 
 // The rest of the stack, when its first `count` blocks are held as still as the deck.
@@ -136,25 +132,4 @@ pub fn Stack.holding(self, count: Size) -> Stack {
       area: patch.area,
     }),
   }
-}
-
-// The tops are just those that a carton at this level may rest on.
-spec fn are_tops_below(
-  pallet: Pallet,
-  blocks: [Block],
-  level: Int,
-  tops: [(Size?, Rectangle)],
-) -> Bool {
-  if level == 0 { return tops == [(none, pallet.deck())] }
-  (every (lower, top) in tops {
-    lower is some(at)
-      and at < blocks.size
-      and blocks[at].level + 1 == level
-      and top == blocks[at].placement.footprint()
-  })
-    and every at, block in blocks {
-      if block.level + 1 == level {
-        any (lower, _) in tops { lower == at }
-      }
-    }
 }

@@ -129,14 +129,14 @@ pub fn is_supported(footprint: Rectangle, supports: [Rectangle]) -> Bool {
 pub fn supports_under(pallet: Pallet, pattern: Pattern, level: Size) -> List<Rectangle> {
   claim result
     == if level == 0 {
-      [pallet.deck()]
+      pallet.deck().parts
     } else {
       pattern.tiers[(level - 1) % pattern.tiers.size].placements.map(
         placement => placement.footprint()
       )
     }
 
-  if level == 0 { return [pallet.deck()] }
+  if level == 0 { return pallet.deck().parts }
   pattern.tier_at(level - 1).placements.map(placement => placement.footprint())
 }
 

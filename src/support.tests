@@ -1,4 +1,4 @@
-import ./samples { pattern_of, place, roomy_pallet }
+import ./samples { pattern_of, place, region_of, roomy_pallet }
 
 const carton = Rectangle.at(0, 0, 400, 300)
 
@@ -27,6 +27,14 @@ test "one carton that's off the pallet fails the pattern" {
   expect find_unsupported(roomy_pallet, pattern_of([[place(0, 0), place(999, 0)]]), 1) is none
   expect find_unsupported(roomy_pallet, pattern_of([[place(0, 0), place(1000, 0)]]), 1)
     == Unsupported { level: 0, placement: place(1000, 0) }
+}
+
+test "a carton may bridge two boards, but not hang from one over a gap" {
+  boards = region_of([0, 200, 500].map(y => Rectangle.at(0, y, 1200, 100)))
+  pallet = Pallet { ..roomy_pallet, boards }
+  expect find_unsupported(pallet, pattern_of([[place(0, 0), place(400, 201)]]), 2) is none
+  expect find_unsupported(pallet, pattern_of([[place(0, 0), place(400, 200)]]), 2)
+    == Unsupported { level: 0, placement: place(400, 200) }
 }
 
 // Tries every direction that could be square to a line between two points of a small grid.
