@@ -239,3 +239,59 @@ test "a reader that goes away ends the tool with 141" with scenarios {
     expect process.wait_for_exit(1m) == 141
   })
 }
+
+test "gaps between boards cost tiers, and fail a carton that hangs over one" with scenarios {
+  text = """
+    pallet length=800 width=600 max-height=2400
+    board x=0 y=0 length=800 width=100
+    board x=0 y=200 length=800 width=100
+    board x=0 y=500 length=800 width=100
+    storage humidity=50
+    carton novels length=400 width=300 height=200 weight=10 strength=90 books=30
+    pattern bridging
+      tier
+        place novels x=0 y=0 columns=2
+    pattern over-the-gap
+      tier
+        place novels x=0 y=0
+        place novels x=400 y=200
+    """
+  expected = """
+    Pallet 800 x 600 mm, loaded to at most 2400 mm.
+    At 50% humidity, cartons keep 100% of their strength. The safety factor is 1.
+
+    Pattern bridging: 7 tiers, 420 books
+      14 cartons, 1400 mm high, 140 kg.
+      Tier 8 would crush novels at (0, 0) in tier 1: 105 kg effective, 90 kg allowed.
+
+      most loaded         tier  carries kg  effective kg  allowed kg  used
+      novels at (0, 0)       1        60.0          90.0        90.0  100%
+      novels at (400, 0)     1        60.0          90.0        90.0  100%
+
+    Pattern over-the-gap: FAILS
+      In tier 1 the center of weight of novels at (400, 200) isn't inside its supports.
+
+    """
+  with_tool(() => {
+    expect run_command("- --top 2", input: text) == CommandResult { exit_code: 1, stdout: expected }
+  })
+}
+
+test "boards that overlap refuse the plan" with scenarios {
+  text = """
+    pallet length=800 width=600 max-height=600
+    board x=0 y=0 length=800 width=100
+    board x=0 y=99 length=800 width=100
+    storage humidity=50
+    carton novels length=400 width=300 height=200 weight=10 strength=90 books=30
+    pattern one
+      tier
+        place novels x=0 y=0
+    """
+  with_tool(() => {
+    expect run_command("-", input: text) == CommandResult {
+      exit_code: 2,
+      stderr: "pallet: line 3: the board at (0, 99) overlaps the one at (0, 0)\n",
+    }
+  })
+}

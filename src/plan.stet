@@ -2,10 +2,11 @@
 part proofs/plan
 
 import ./entry { Entry, Mistake }
+import ./geometry { Rectangle, Region }
 import ./layout { Carton, Pallet, Pattern, Placement, Tier }
 import ./storage { Hundredths, Storage }
 import ./units { Position, max_length }
-import ./wording { Listing, Reading, kind_of, spot_of }
+import ./wording { Listing, Reading, kind_of, slat_of, spot_of }
 
 pub data Plan { pallet: Pallet, storage: Storage, patterns: List<Pattern> }
 
@@ -25,12 +26,13 @@ type Draft {
 // The most cartons that one `place` line lays in each direction.
 const max_repeats = 100
 
-// The plan has the text's pallet, storage and patterns, and each tier has just the cartons that its
-// lines place.
+// The plan has the text's pallet, boards, storage and patterns, and each tier has just the cartons
+// that its lines place.
 pub spec fn Plan.is_written_in(self, text: Str) -> Bool {
   wording.reading_of_text(text) is some(reading)
     and reading.pallet is some(pallet)
     and wording.describes_pallet(pallet, @pallet)
+    and wording.describes_slats(reading.boards, @pallet.boards, @pallet)
     and reading.storage is some(storage)
     and wording.describes_storage(storage, @storage)
     and reading.patterns == @patterns.map(wording.listing_of)
@@ -42,6 +44,12 @@ pub fn parse(text: Str) -> Plan {
   // A text whose lines put two cartons of a tier on the same ground is refused.
   claim if wording.reading_of_text(text) is some(reading)
       and not reading.patterns.all(pattern => pattern.has_no_overlaps()) {
+    fails
+  }
+
+  // So is one that lays two boards on the same ground.
+  claim if wording.reading_of_text(text) is some(reading)
+      and not wording.are_clear(reading.boards) {
     fails
   }
 
@@ -78,6 +86,11 @@ fn Draft.read(edit self, take entry: Entry, line: Int) {
       if @pallet is not none { fail Mistake { message: "there's already a pallet line" } }
       @pallet = read_pallet(edit entry)
     }
+    "board" => {
+      edit pallet = @pallet else fail Mistake { message: "board needs a pallet line above it" }
+      outline = pallet.outline()
+      read_slat(edit entry, outline, edit pallet.boards)
+    }
     "storage" => {
       if @storage is not none { fail Mistake { message: "there's already a storage line" } }
       @storage = read_storage(edit entry)
@@ -105,7 +118,7 @@ fn Draft.read(edit self, take entry: Entry, line: Int) {
     }
     "place" => @place_all(read_placements(edit entry, @cartons))
     else => fail Mistake {
-      message: "a line starts with pallet, storage, carton, pattern, tier or place, not {entry.keyword}",
+      message: "a line starts with pallet, board, storage, carton, pattern, tier or place, not {entry.keyword}",
     }
   }
 
@@ -114,12 +127,35 @@ fn Draft.read(edit self, take entry: Entry, line: Int) {
 
 fn read_pallet(edit entry: Entry) -> Pallet {
   claim if succeeds { wording.describes_pallet(old entry.words, result) }
+  claim if succeeds { result.boards.parts.is_empty() }
 
   Pallet {
     length: entry.length("length"),
     width: entry.length("width"),
     max_height: entry.length("max-height"),
     max_load: if entry.has("max-load") { entry.weight("max-load") } else { none },
+  }
+}
+
+// Adds a board to the others of a pallet with that outline.
+fn read_slat(edit entry: Entry, outline: Rectangle, edit slats: Region) {
+  claim if succeeds {
+    wording.described_slat(old entry.words) is some(slat)
+      and slats.parts.map(slat_of) == (old slats.parts).map(slat_of) + [slat]
+      and slat.is_within(slat_of(outline))
+  }
+
+  (x, y) = (entry.position("x"), entry.position("y"))
+  slat = Rectangle.at(x, y, entry.length("length"), entry.length("width"))
+  name = "the {entry.keyword} at ({x}, {y})"
+  if slat.intersection(outline) != slat {
+    fail Mistake { message: "{name} isn't within the pallet" }
+  }
+
+  slats.add(slat) catch overlap {
+    fail Mistake {
+      message: "{name} overlaps the one at ({overlap.other.left}, {overlap.other.front})",
+    }
   }
 }
 

@@ -44,6 +44,44 @@ test "refuses cartons that overlap, or differ in height, within a tier" {
     == "8: atlases at (400, 0) is 90 mm high, but the rest of its tier is 200 mm"
 }
 
+const one_carton = "pattern a\ntier\nplace novels x=0 y=0\n"
+
+test "reads boards that touch each other and the pallet's edges, even in the middle of a tier" {
+  found = parse(
+    heading
+      + "board x=0 y=0 length=1200 width=100\n"
+      + one_carton
+      + "board width=900 length=50 y=100 x=1150\nplace novels x=400 y=0"
+  )
+  expect found.pallet.boards.parts
+    == [Rectangle.at(0, 0, 1200, 100), Rectangle.at(1150, 100, 50, 900)]
+  expect found.patterns[0].tiers[0].placements.size == 2
+}
+
+test "refuses a board that's a millimeter past any edge of the pallet" {
+  (x, y) = each((-1, 0), (0, -1), (1001, 0), (0, 901), (5000, 5000))
+  expect refusal("board x={x} y={y} length=200 width=100")
+    == "4: the board at ({x}, {y}) isn't within the pallet"
+}
+
+test "refuses the later of two boards that overlap" {
+  boards = [0, 500, 99].map(y => "board x=0 y={y} length=800 width=100\n")
+  expect refusal(boards.join("")) == "6: the board at (0, 99) overlaps the one at (0, 0)"
+}
+
+test "refuses a board that's above the pallet line, or isn't given in full" {
+  expect parse("board x=0 y=0 length=1 width=1\n" + heading) fails Refusal {
+    line: some(1),
+    message: "board needs a pallet line above it",
+  }
+
+  expect refusal("board x=0 y=0 length=1") == "4: board needs width="
+  expect refusal("board x=0 y=0 length=0 width=1")
+    == "4: length must be a whole number from 1 to 10000 mm"
+  expect refusal("board x=0 y=0 length=1 width=1 turned")
+    == "4: board has an unknown or repeated word: turned"
+}
+
 test "refuses a plan with a part missing" {
   expect parse("") fails Refusal { line: none, message: "the plan has no pallet line" }
   expect parse(heading.lines()[0]) fails Refusal {
@@ -72,7 +110,7 @@ test "refuses a part that's given twice" {
 
 test "refuses unknown words and numbers out of range" {
   expect refusal("layer")
-    == "4: a line starts with pallet, storage, carton, pattern, tier or place, not layer"
+    == "4: a line starts with pallet, board, storage, carton, pattern, tier or place, not layer"
   expect refusal("pattern a\ntier\nplace novels x=0 y=0\nplace novels x=-300 y=0 turnd")
     == "7: place has an unknown or repeated word: turnd"
   expect refusal("pattern a\ntier\nplace novels x=0 y=0 columns=27")

@@ -1,5 +1,6 @@
 // What the words of a plan say, as README.md describes them. This is only for claims, and shares
 // nothing with the code that reads a plan.
+import ./geometry { Rectangle, Region }
 import ./layout { Carton, Pallet, Pattern, Placement }
 import ./storage { Hundredths, Storage }
 import ./units { Kilograms }
@@ -34,6 +35,52 @@ pub spec fn describes_pallet(words: [[u8]], pallet: Pallet) -> Bool {
     } else {
       value_of(words, "max-load") is none
     }
+}
+
+// A board as it's written.
+pub spec data Slat { x: Int, y: Int, length: Int, width: Int }
+
+pub spec fn slat_of(area: Rectangle) -> Slat {
+  Slat {
+    x: area.left,
+    y: area.front,
+    length: area.right - area.left,
+    width: area.back - area.front,
+  }
+}
+
+pub spec fn described_slat(words: [[u8]]) -> Slat? {
+  Slat {
+    x: try number_of(words, "x"),
+    y: try number_of(words, "y"),
+    length: try number_of(words, "length"),
+    width: try number_of(words, "width"),
+  }
+}
+
+pub spec fn Slat.is_within(self, other: Slat) -> Bool {
+  other.x <= @x
+    and @x + @length <= other.x + other.length
+    and other.y <= @y
+    and @y + @width <= other.y + other.width
+}
+
+spec fn Slat.is_clear_of(self, other: Slat) -> Bool {
+  @x + @length <= other.x
+    or other.x + other.length <= @x
+    or @y + @width <= other.y
+    or other.y + other.width <= @y
+}
+
+pub spec fn are_clear(slats: [Slat]) -> Bool {
+  every i in 0..slats.size, j in 0..i { slats[i].is_clear_of(slats[j]) }
+}
+
+// The region has just those slats, and they all lie within the pallet.
+pub spec fn describes_slats(slats: [Slat], region: Region, pallet: Pallet) -> Bool {
+  slats == region.parts.map(slat_of) and every slat in slats {
+    slat.is_within(Slat { x: 0, y: 0, length: pallet.length, width: pallet.width })
+  }
 }
 
 pub spec fn describes_storage(words: [[u8]], storage: Storage) -> Bool {
@@ -151,7 +198,13 @@ pub spec fn Listing.has_no_overlaps(self) -> Bool {
 }
 
 // What some lines say. `pallet` and `storage` hold the words of those lines.
-pub spec data Reading { pallet: [[u8]]?, storage: [[u8]]?, kinds: [Kind], patterns: [Listing] }
+pub spec data Reading {
+  pallet: [[u8]]?,
+  boards: [Slat],
+  storage: [[u8]]?,
+  kinds: [Kind],
+  patterns: [Listing],
+}
 
 pub spec fn Reading.kind_named(self, name: [u8]) -> Kind? {
   @kinds.last_where(kind => kind.name == name)
@@ -174,6 +227,8 @@ pub spec fn Reading.with_line(self, line: [[u8]]) -> Reading? {
   words = line[1..]
   if keyword == "pallet" and @pallet is none {
     Reading { ..self, pallet: words }
+  } else if keyword == "board" and @pallet is not none {
+    Reading { ..self, boards: @boards + [try described_slat(words)] }
   } else if keyword == "storage" and @storage is none {
     Reading { ..self, storage: words }
   } else if keyword == "carton" {
@@ -198,7 +253,8 @@ pub spec fn Reading.with_line(self, line: [[u8]]) -> Reading? {
 }
 
 pub spec fn reading_of(lines: [[u8]]) -> Reading? {
-  line = lines.last() else return Reading { pallet: none, storage: none, kinds: [], patterns: [] }
+  line = lines.last()
+    else return Reading { pallet: none, boards: [], storage: none, kinds: [], patterns: [] }
   (try reading_of(lines[..lines.size - 1])).with_line(words_in(line))
 }
 

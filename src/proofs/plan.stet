@@ -13,9 +13,11 @@ spec fn Draft.listings(self) -> [Listing] { @patterns.map(pattern => pattern.lis
 
 spec fn Draft.agrees_with(self, reading: Reading) -> Bool {
   (if @pallet is some(pallet) {
-    reading.pallet is some(words) and wording.describes_pallet(words, pallet)
+    reading.pallet is some(words)
+      and wording.describes_pallet(words, pallet)
+      and wording.describes_slats(reading.boards, pallet.boards, pallet)
   } else {
-    reading.pallet is none
+    reading.pallet is none and reading.boards.size == 0
   })
     and (if @storage is some(storage) {
       reading.storage is some(words) and wording.describes_storage(words, storage)
