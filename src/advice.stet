@@ -39,7 +39,7 @@ spec fn needs_support(pallet: Pallet, pattern: Pattern, level: Int) -> Bool {
 }
 
 fn add_up(pattern: Pattern, tiers: Size) -> Totals {
-  claim result.cartons == stack.cartons_in(pattern, tiers).size
+  claim result.cartons == stack.cartons_in(pattern, tiers, 1).size
   claim result.books == books_in(pattern, tiers)
   claim result.weight == weight_of(pattern, tiers)
   claim result.height == height_of(pattern, tiers)
@@ -74,12 +74,18 @@ pub fn share_used(storage: Storage, load: Load) -> F64 {
   F64(load.effective) / F64(allowed_load(storage, load))
 }
 
+// A pallet never crushes, so it has no limit.
 pub fn allowed_load(storage: Storage, load: Load) -> Int {
-  storage.allowed_load(load.block.placement.carton.strength)
+  match load.block.body {
+    :carton(placement) => storage.allowed_load(placement.carton.strength)
+    :pallet(_, _) => Int.max_value()
+  }
 }
 
 spec fn is_borne(storage: Storage, load: Load) -> Bool {
-  load.effective <= storage.allowed_load(load.block.placement.carton.strength)
+  if load.block.body is :carton(placement) {
+    load.effective <= storage.allowed_load(placement.carton.strength)
+  }
 }
 
 spec fn is_within_limits(pallet: Pallet, pattern: Pattern, tiers: Int) -> Bool {
@@ -91,7 +97,7 @@ fn assess(pallet: Pallet, storage: Storage, pattern: Pattern, tiers: Size) -> As
   claim (result is not :unsafe(:too_tall(_) | :too_heavy(_)))
     == is_within_limits(pallet, pattern, tiers)
   claim if result is :safe(found) {
-    found.map(load => load.block) == stack.cartons_in(pattern, tiers)
+    found.map(load => load.block) == stack.cartons_in(pattern, tiers, 1)
       and every load in found { is_borne(storage, load) }
   }
 
@@ -159,7 +165,7 @@ pub fn advise(pallet: Pallet, storage: Storage, pattern: Pattern) -> Advice {
 
   // There's a load for each carton in the stack, and the totals are of those same cartons.
   claim if result is :stack(best) {
-    best.loads.map(load => load.block) == stack.cartons_in(pattern, best.tiers)
+    best.loads.map(load => load.block) == stack.cartons_in(pattern, best.tiers, 1)
       and best.totals.cartons == best.loads.size
       and best.totals.weight == weight_of(pattern, best.tiers)
       and best.totals.height == height_of(pattern, best.tiers)
@@ -178,7 +184,9 @@ pub fn advise(pallet: Pallet, storage: Storage, pattern: Pattern) -> Advice {
 
   // Whatever the storage, nobody is told to load a carton past its rated strength.
   claim if result is :stack(best) {
-    every load in best.loads { load.effective <= load.block.placement.carton.strength }
+    every load in best.loads {
+      if load.block.body is :carton(placement) { load.effective <= placement.carton.strength }
+    }
   }
 
   room = tiers_that_fit(pallet, pattern)

@@ -1,6 +1,6 @@
 import random
 import ./layout { Carton, Placement }
-import ./samples { novels, pattern_of, place, random_pattern, roomy_pallet }
+import ./samples { novels, pattern_of, place, placement_of, random_pattern, roomy_pallet }
 import ./storage { Humidity }
 import ./units { Position }
 
@@ -18,7 +18,7 @@ fn recommended(
 test "a carton may bear exactly its strength, and not a gram more" {
   best = recommended([[place(0, 0)]])
   expect best.totals == Totals { cartons: 11, books: 264, height: 2200, weight: 110_000 }
-  expect best.obstacle is :crushes(Load { effective: 110_000, block: Block { level: 0, .. }, .. })
+  expect best.obstacle is :crushes(Load { effective: 110_000, block: Block { tier: 1, .. }, .. })
   expect recommended([[place(0, 0, Carton { ..novels, strength: 99_999 })]]).tiers == 10
 }
 
@@ -31,7 +31,7 @@ test "a weak carton higher up can be the one that crushes" {
   best =
     recommended([[place(0, 0)], [place(0, 0, Carton { ..novels, strength: 25_000, books: 7 })]])
   expect best.tiers == 4 and best.totals.books == 62
-  expect best.obstacle is :crushes(Load { block: Block { level: 1, .. }, .. })
+  expect best.obstacle is :crushes(Load { block: Block { tier: 2, .. }, .. })
 }
 
 test "the pallet's limits may be reached but not passed" {
@@ -53,7 +53,7 @@ test "a stack that tips on the way up isn't saved by a later tier" {
     [place(120, 0, heavy)],
   ]
   best = recommended(tiers)
-  expect best.tiers == 2 and best.obstacle is :tips(Block { level: 1, .. })
+  expect best.tiers == 2 and best.obstacle is :tips(Block { tier: 2, .. })
 }
 
 test "a pile of small cartons that stands isn't blamed when the pile beside it tips" {
@@ -65,7 +65,7 @@ test "a pile of small cartons that stands isn't blamed when the pile beside it t
     [place(207, 0, small), place(383, 250, long)],
   ]
   best = recommended(tiers, pallet: Pallet { ..roomy_pallet, max_height: 600 })
-  expect best.obstacle == :tips(Block { level: 1, placement: place(97, 250, long) })
+  expect best.obstacle == :tips(Block { pallet: 1, tier: 2, body: :carton(place(97, 250, long)) })
 }
 
 test "a light sheet is stacked, though it has to tilt far to reach a heavy post" {
@@ -105,7 +105,7 @@ test "damper storage never gives more tiers, and the books add up" (
   drier = recommended(tiers, Storage { humidity: min(a, b) }, pallet)
   expect recommended(tiers, Storage { humidity: max(a, b) }, pallet).tiers <= drier.tiers
   expect drier.totals.cartons == drier.loads.size
-  expect drier.totals.books == drier.loads.sum(load => Int(load.block.placement.carton.books))
+  expect drier.totals.books == drier.loads.sum(load => Int(placement_of(load.block).carton.books))
 }
 
 // Four cartons of one size, each set off to the right of the one below but still supported by it.
@@ -139,6 +139,6 @@ test "the carton that's said to tip is one that falls, whatever stands beside it
 
   best = recommended(tiers, pallet: Pallet { ..roomy_pallet, max_height: 200 * (4 + bases) })
   :tips(named) = best.obstacle else return
-  pile = piles[named.placement.y / 350][..best.tiers + 1 - bases]
-  expect any level in 1..=named.level - bases { topples_at(pile, level) }
+  pile = piles[placement_of(named).y / 350][..best.tiers + 1 - bases]
+  expect any level in 1..named.tier - bases { topples_at(pile, level) }
 }

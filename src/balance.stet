@@ -1,6 +1,6 @@
-// Finds how the whole stack settles. Each carton is a rigid block that can sink and tilt, and the
-// stack comes to rest where its energy is lowest. That energy is convex, so Newton's method with a
-// line search finds the lowest point, unless there's none because something tips.
+// Finds how the whole stack settles. Each carton or upper pallet is a rigid block that can sink and
+// tilt, and the stack comes to rest where its energy is lowest. That energy is convex, so Newton's
+// method with a line search finds the lowest point, unless there's none because something tips.
 import vectors { Vec3, vec3 }
 import ./contact { Plane, Point, Push, Springs }
 import ./skyline
@@ -10,12 +10,12 @@ import ./stack { Patch, Stack }
 // balanced on an edge.
 pub type Collapse = tips | unsettled
 
-// The force that may be left over on a carton, as a share of what it passes down.
+// The force that may be left over on a block, as a share of what it passes down.
 const tolerance = 1e-9
 
 const max_steps = 200
 
-// Returns how far each patch is squeezed when every carton is in balance.
+// Returns how far each patch is squeezed when every block is in balance.
 //
 // The squeezes are kept in place of the cartons' positions. High in a leaning stack, they're tiny
 // differences between large movements, and would be lost to rounding.
@@ -47,7 +47,7 @@ pub fn settle(stack: Stack) -> List<Plane> {
   fail Collapse.unsettled
 }
 
-// Whether the forces and moments on every carton cancel out.
+// Whether the forces and moments on every block cancel out.
 pub fn is_balanced(stack: Stack, squeezes: [Plane]) -> Bool {
   var passed_down = List.filled(stack.blocks.size, 0.0)
   for at, patch in stack.patches {
@@ -55,8 +55,8 @@ pub fn is_balanced(stack: Stack, squeezes: [Plane]) -> Bool {
   }
 
   for at, left_over in unbalanced_pushes(stack, squeezes) {
-    carton = stack.blocks[at].placement.carton
-    size = F64(max(carton.length, carton.width))
+    outline = stack.blocks[at].footprint()
+    size = F64(max(outline.right - outline.left, outline.back - outline.front))
     error = left_over.z.abs() + left_over.xy().length() / size
     if error.is_nan() or error > tolerance * passed_down[at] { return false }
   }
@@ -66,7 +66,7 @@ pub fn is_balanced(stack: Stack, squeezes: [Plane]) -> Bool {
 
 // The net downward push on each block, around its center.
 fn unbalanced_pushes(stack: Stack, squeezes: [Plane]) -> List<Push> {
-  var pushes = stack.blocks.map(block => vec3(0.0, 0.0, F64(block.placement.carton.weight)))
+  var pushes = stack.blocks.map(block => vec3(0.0, 0.0, F64(block.weight())))
   for at, patch in stack.patches {
     push = contact.push(patch.area, squeezes[at])
     pushes[patch.upper] -= contact.push_from(push, offset(stack, patch.upper, patch))
@@ -80,7 +80,7 @@ fn unbalanced_pushes(stack: Stack, squeezes: [Plane]) -> List<Push> {
 
 // From a block's center to a patch's.
 fn offset(stack: Stack, block: Size, patch: Patch) -> Point {
-  contact.center(patch.area) - contact.center(stack.blocks[block].placement.footprint())
+  contact.center(patch.area) - contact.center(stack.blocks[block].footprint())
 }
 
 fn squeezes_from(stack: Stack, moves: [Plane]) -> List<Plane> {
@@ -171,9 +171,9 @@ fn rate_of_descent(stack: Stack, squeezes: [Plane], moves: [Plane]) -> F64 {
 // more work than that weight times their deepest squeeze. If gravity does more, no balance exists.
 fn shows_tipping(stack: Stack, moves: [Plane], changes: [Plane]) -> Bool {
   top = stack.blocks.last() else return false
-  var depths = List.filled(top.level + 1, 0.0)
+  var depths = List.filled(stack.level_of(top) + 1, 0.0)
   for at, patch in stack.patches {
-    level = stack.blocks[patch.upper].level
+    level = stack.level_of(stack.blocks[patch.upper])
     depths[level] = max(depths[level], contact.peak_pressure(patch.area, changes[at]))
   }
 
@@ -182,8 +182,7 @@ fn shows_tipping(stack: Stack, moves: [Plane], changes: [Plane]) -> Bool {
   var excess_work = 0.0
   for at, block in stack.blocks {
     rounding = tolerance * moves[at].z.abs()
-    excess_work += F64(block.placement.carton.weight)
-      * (moves[at].z - rounding - depths[block.level])
+    excess_work += F64(block.weight()) * (moves[at].z - rounding - depths[stack.level_of(block)])
   }
 
   excess_work > 0.0

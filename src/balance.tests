@@ -141,9 +141,9 @@ fn precarious_pattern(edit rng: random.Rng) -> Pattern {
 fn expect_lawful(stack: Stack, squeezes: [Plane]) {
   var sinks = Map<Size, Plane>()
   var sums = stack.blocks.map(block => {
-    outline = block.placement.footprint()
+    outline = block.footprint()
     vec3(F64(outline.left + outline.right) / 2.0, F64(outline.front + outline.back) / 2.0, 1.0)
-      .scale(F64(block.placement.carton.weight))
+      .scale(F64(block.weight()))
   })
 
   for at, patch in stack.patches {
@@ -165,7 +165,7 @@ fn expect_lawful(stack: Stack, squeezes: [Plane]) {
     expect (sinks.get_or_insert(patch.upper, sink) - sink).length() <= 1e-6 * sink.length()
   }
 
-  total = F64(stack.blocks.sum(block => block.placement.carton.weight))
+  total = F64(stack.blocks.sum(block => block.weight()))
   for sum in sums {
     expect sum.z.abs() < 1e-8 * total and sum.xy().length() < 1e-5 * total
   }

@@ -1,14 +1,14 @@
-// Turns a settled stack into the load on each carton, to the nearest gram.
+// Turns a settled stack into the load on each block, to the nearest gram.
 import ./balance { Collapse }
 import ./contact
 import ./stack { Block, Stack }
 
-// Weight that a carton passes to one below it, or to the whole deck if `onto` is none.
+// Weight that a block passes to one below it, or to the lowest deck if `onto` is none.
 pub data Share { onto: Block?, grams: Int }
 
-// `carried` is the weight on the carton's top. `effective` is the evenly spread load that would
-// press as hard as that weight does at its worst point, and is what the carton's strength has to
-// meet.
+// `carried` is the weight on the block's top. `effective` is the evenly spread load that would
+// press as hard as that weight does at its worst point, and is what a carton's strength has to
+// meet. A pallet never crushes, so its effective load is 0.
 pub data Load { block: Block, carried: Int, effective: Int, shares: List<Share> }
 
 // What presses on the top or the bottom of a carton.
@@ -25,7 +25,7 @@ fn Face.press(edit self, force: F64, peak_pressure: F64) {
 spec fn stands_for(load: Load, pressure: F64) -> Bool {
   any used: F64 {
     not (used < pressure)
-      and (used * F64(load.block.placement.footprint().area())).round().to_int() == load.effective
+      and (used * F64(load.block.footprint().area())).round().to_int() == load.effective
   }
 }
 
@@ -43,7 +43,7 @@ pub fn solve(stack: Stack) -> List<Load> {
   // Nothing presses harder on a lid than that carton's effective load would.
   claim if succeeds and balance.settle(stack) returns settled {
     every at, patch in stack.patches {
-      if patch.lower is some(lower) {
+      if patch.lower is some(lower) and stack.blocks[lower].body is :carton(_) {
         stands_for(result[lower], contact.peak_pressure(patch.area, settled[at]))
       }
     }
@@ -73,11 +73,16 @@ pub fn solve(stack: Stack) -> List<Load> {
   for at, block in stack.blocks {
     invariant loads.size == at
     invariant every done in 0..at, p: F64 {
-      if not (tops[done].peak_pressure < p) { stands_for(loads[done], p) }
+      if stack.blocks[done].body is :carton(_) and not (tops[done].peak_pressure < p) {
+        stands_for(loads[done], p)
+      }
     }
 
-    pressure = worst_pressure(tops[at], bottoms[at])
-    effective = to_grams(pressure * F64(block.placement.footprint().area()))
+    effective = match block.body {
+      :carton(_) => to_grams(worst_pressure(tops[at], bottoms[at]) * F64(block.footprint().area()))
+      :pallet(_, _) => 0
+    }
+
     shares = passed[at].map(it => Share {
       onto: it.lower.map(lower => stack.blocks[lower]),
       grams: to_grams(it.force),

@@ -1,7 +1,9 @@
 import random
 import ./geometry { Rectangle }
 import ./layout { Carton, Pallet, Placement }
-import ./samples { novels, pattern_of, place, random_pattern, region_of, roomy_pallet }
+import ./samples {
+  novels, pattern_of, place, placement_of, random_pattern, region_of, roomy_pallet,
+}
 
 // Each carton's carried and effective loads, with each tier of the pattern used once.
 fn figures(tiers: [List<Placement>]) -> List<(Int, Int)> {
@@ -43,6 +45,15 @@ test "a share is rounded once, however many boards it's spread over" {
     == [Share { onto: none, grams: 1 }]
 }
 
+test "an upper pallet and its load press on the lid below through the runners alone" {
+  runners = region_of([0, 225].map(y => Rectangle.at(0, y, 400, 75)))
+  pallet = Pallet { length: 400, width: 300, max_height: 200, weight: 8000, runners }
+  found = solve(Stack(pallet, pattern_of([[place(0, 0)]]), 1, 2))
+  expect found.map(load => (load.carried, load.effective))
+    == [(18_000, 36_000), (10_000, 0), (0, 0)]
+  expect found[1].shares == [Share { onto: found[0].block, grams: 18_000 }]
+}
+
 const small = Carton { ..novels, length: 100, width: 100 }
 
 test "a small carton on a lid presses as hard as a full load many times its weight" {
@@ -81,7 +92,7 @@ fn effective_load_model(stack: Stack, squeezes: [contact.Plane], block: Size) ->
     }
   }
 
-  carton = stack.blocks[block].placement.carton
+  carton = placement_of(stack.blocks[block]).carton
   carried_part = carried / (carried + F64(carton.weight))
   max(on_top, underneath * carried_part) * F64(carton.length * carton.width)
 }
@@ -105,8 +116,7 @@ test "no weight is lost or made on the way down" (seed: u32) {
   for load in found {
     // Each figure is rounded, by up to half a gram.
     passed_down = load.shares.sum(share => share.grams)
-    expect 2 * (passed_down - load.carried - load.block.placement.carton.weight).abs()
-      <= load.shares.size + 1
+    expect 2 * (passed_down - load.carried - load.block.weight()).abs() <= load.shares.size + 1
 
     received = shares.filter(share => share.onto == load.block)
     expect 2 * (received.sum(share => share.grams) - load.carried).abs() <= received.size + 1

@@ -99,8 +99,8 @@ fn most_loaded(loads: [Load], storage: Storage, listed: Int) -> List<Text> {
   for load in ranked.first_items(listed) {
     allowed = advice.allowed_load(storage, load)
     rows.push([
-      "{load.block.placement}",
-      "{load.block.level + 1}",
+      "{name_of(load.block)}",
+      "{load.block.tier}",
       rounded_kg(load.carried),
       rounded_kg(load.effective),
       rounded_kg(allowed),
@@ -114,15 +114,15 @@ fn most_loaded(loads: [Load], storage: Storage, listed: Int) -> List<Text> {
 // Every carton from the top tier down, with the weight that it passes to each of its supports.
 pub fn load_paths(loads: [Load]) -> List<Text> {
   var rows: List<List<Text>> = [["load path", "tier", "carries kg", "passes kg", "onto"]]
-  for load in loads.sorted_by(load => -load.block.level) {
+  for load in loads.sorted_by(load => -load.block.tier) {
     for at, share in load.shares {
       carton: List<Text> = if at > 0 {
         ["", "", ""]
       } else {
-        ["{load.block.placement}", "{load.block.level + 1}", rounded_kg(load.carried)]
+        ["{name_of(load.block)}", "{load.block.tier}", rounded_kg(load.carried)]
       }
 
-      onto = if share.onto is some(block) { "{block.placement}" } else { "the pallet" }
+      onto = if share.onto is some(block) { "{name_of(block)}" } else { "the pallet" }
       rows.push(carton + [rounded_kg(share.grams), onto])
     }
   }
@@ -136,7 +136,14 @@ fn indented_table(rows: [List<Text>], alignments: [unicode.Align]) -> List<Text>
   lines
 }
 
-fn located(block: Block) -> Text { "{block.placement} in tier {block.level + 1}" }
+fn name_of(block: Block) -> Text {
+  match block.body {
+    :carton(placement) => "{placement}"
+    :pallet(_, _) => "the pallet"
+  }
+}
+
+fn located(block: Block) -> Text { "{name_of(block)} in tier {block.tier}" }
 
 fn exact_kg(grams: Int) -> Text {
   "{Kilograms.units(grams).text().without_trailing_zeros()} kg"

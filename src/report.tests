@@ -1,6 +1,6 @@
 import random
 import ./layout { Carton, Placement }
-import ./samples { novels, pattern_of, place, random_pattern, roomy_pallet }
+import ./samples { novels, pattern_of, place, placement_of, random_pattern, roomy_pallet }
 import ./storage { Humidity }
 import ./units { Grams }
 
@@ -74,8 +74,8 @@ test "a carton is listed if it's pressed hard, even by less than half a gram" {
 }
 
 fn uses_as_much(storage: Storage, load: Load, other: Load) -> Bool {
-  load.effective * storage.allowed_load(other.block.placement.carton.strength)
-    >= other.effective * storage.allowed_load(load.block.placement.carton.strength)
+  load.effective * storage.allowed_load(placement_of(other.block).carton.strength)
+    >= other.effective * storage.allowed_load(placement_of(load.block).carton.strength)
 }
 
 test "lists the cartons that use most of their allowed loads" (seed: u32, humidity: Humidity) {
@@ -91,6 +91,6 @@ test "lists the cartons that use most of their allowed loads" (seed: u32, humidi
     at = left.find_where(load => left.all(other => uses_as_much(storage, load, other)))
       else panic("one is the worst")
     worst = left.remove(at)
-    expect row.starts_with("{worst.block.placement} {worst.block.level + 1} ")
+    expect row.starts_with("{placement_of(worst.block)} {worst.block.tier} ")
   }
 }

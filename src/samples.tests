@@ -2,6 +2,7 @@
 import random
 import ./geometry { Rectangle, Region }
 import ./layout { Carton, Pallet, Pattern, Placement, Tier }
+import ./stack { Block }
 import ./support
 import ./units { Position }
 
@@ -19,6 +20,11 @@ pub const roomy_pallet = Pallet { length: 1200, width: 1000, max_height: 10_000 
 
 pub fn place(x: Position, y: Position, carton: Carton = novels) -> Placement {
   Placement { carton, x, y }
+}
+
+pub fn placement_of(block: Block) -> Placement {
+  :carton(placement) = block.body else panic("the block is a carton")
+  placement
 }
 
 pub fn region_of(parts: [Rectangle]) -> Region {

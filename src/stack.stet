@@ -1,30 +1,72 @@
-// A pattern built up to some number of tiers: its cartons, and the patches where they touch.
+// A pattern built up to some number of tiers, on one pallet or on each in a pile: its blocks, and
+// the patches where they touch. The lowest pallet doesn't move, so it isn't a block.
 import ./geometry { Rectangle, Region }
 import ./layout { Pallet, Pattern, Placement }
+import ./units { Grams, Pallets }
 
-pub data Block { level: Size, placement: Placement }
+// A pallet has its outline and its empty weight.
+pub type Body = carton(Placement) | pallet(Rectangle, Grams)
 
-// `upper` and `lower` are positions in the stack's blocks. A patch with no `lower` is on the deck.
-// A carton has a patch on each board that it touches.
+// Each pallet numbers its tiers from 1, and is itself in tier 0.
+pub data Block { pallet: Pallets, tier: Size, body: Body }
+
+pub fn Block.footprint(self) -> Rectangle {
+  match @body {
+    :carton(placement) => placement.footprint()
+    :pallet(outline, _) => outline
+  }
+}
+
+pub fn Block.weight(self) -> Grams {
+  match @body {
+    :carton(placement) => placement.carton.weight
+    :pallet(_, weight) => weight
+  }
+}
+
+// `upper` and `lower` are positions in the stack's blocks. A patch with no `lower` is on the lowest
+// deck. A carton has a patch for each board or runner that it touches.
 pub data Patch { upper: Size, lower: Size?, area: Rectangle }
 
-// The blocks are in order from the bottom tier up.
-pub type Stack { pub readonly blocks: List<Block>, pub readonly patches: List<Patch> }
+// The blocks are in order from the bottom up. `tiers` is how many each pallet has.
+pub type Stack { tiers: Size, pub readonly blocks: List<Block>, pub readonly patches: List<Patch> }
 
-// The cartons in that many tiers, from the bottom up and in the plan's order.
-pub spec fn cartons_in(pattern: Pattern, tiers: Size) -> [Block] {
+// The cartons in that many tiers of one pallet, from the bottom up and in the plan's order.
+pub spec fn cartons_in(pattern: Pattern, tiers: Size, pallet: Pallets) -> [Block] {
   if tiers == 0 { return [] }
-  level = Size(tiers - 1)
-  cartons_in(pattern, level)
-    + pattern.tiers[level % pattern.tiers.size].placements.map(placement => Block {
-      level,
-      placement,
+  cartons_in(pattern, Size(tiers - 1), pallet)
+    + pattern.tiers[(tiers - 1) % pattern.tiers.size].placements.map(placement => Block {
+      pallet,
+      tier: tiers,
+      body: :carton(placement),
     })
 }
 
-// Whether a block touches the deck, or a block in the tier just below, on that square millimeter.
+// The cartons and upper pallets in a pile, from the bottom up.
+pub spec fn blocks_in(pallet: Pallet, pattern: Pattern, tiers: Size, pallets: Pallets) -> [Block] {
+  cartons = cartons_in(pattern, tiers, pallets)
+  if pallets == 1 { return cartons }
+  weight = pallet.weight else return []
+  blocks_in(pallet, pattern, tiers, Pallets(pallets - 1))
+    + [Block { pallet: pallets, tier: 0, body: :pallet(pallet.outline(), weight) }]
+    + cartons
+}
+
+// Whether the block has any of its top, or of its bottom, on that square millimeter. `slats` is
+// that side of a pallet.
+spec fn Block.is_solid_at(self, slats: Region, x: Int, y: Int) -> Bool {
+  if @body is :carton(placement) { placement.occupies(x, y) } else { slats.covers(x, y) }
+}
+
+spec fn Block.is_just_below(self, other: Block, tiers: Int) -> Bool {
+  (@pallet == other.pallet and @tier + 1 == other.tier)
+    or (@pallet + 1 == other.pallet and @tier == tiers and other.tier == 0)
+}
+
+// Whether a block touches the lowest deck, or a block just below, on that square millimeter.
 spec fn touches(
   pallet: Pallet,
+  tiers: Int,
   blocks: [Block],
   upper: Size,
   lower: Size?,
@@ -32,13 +74,13 @@ spec fn touches(
   y: Int,
 ) -> Bool {
   block = blocks.get(upper) else return false
-  block.placement.occupies(x, y)
+  block.is_solid_at(pallet.underside(), x, y)
     and if lower is some(at) {
       blocks.get(at) is some(below)
-        and below.level + 1 == block.level
-        and below.placement.occupies(x, y)
+        and below.is_just_below(block, tiers)
+        and below.is_solid_at(pallet.deck(), x, y)
     } else {
-      block.level == 0 and pallet.deck().covers(x, y)
+      block.pallet == 1 and block.tier == 1 and pallet.deck().covers(x, y)
     }
 }
 
@@ -49,9 +91,9 @@ spec fn has_patch(patches: [Patch], upper: Size, lower: Size?, x: Int, y: Int) -
 }
 
 // The patches cover every contact, and nothing else.
-spec fn are_contacts(pallet: Pallet, blocks: [Block], patches: [Patch]) -> Bool {
+spec fn are_contacts(pallet: Pallet, tiers: Int, blocks: [Block], patches: [Patch]) -> Bool {
   every upper: Size, lower: Size?, x: Int, y: Int {
-    has_patch(patches, upper, lower, x, y) == touches(pallet, blocks, upper, lower, x, y)
+    has_patch(patches, upper, lower, x, y) == touches(pallet, tiers, blocks, upper, lower, x, y)
   }
 }
 
@@ -74,34 +116,49 @@ spec fn position_of(lower: Size?) -> Int {
   if lower is some(at) { at } else { -1 }
 }
 
-pub fn Stack.new(pallet: Pallet, pattern: Pattern, tiers: Size) -> Stack {
-  claim result.blocks == cartons_in(pattern, tiers)
+pub fn Stack.new(pallet: Pallet, pattern: Pattern, tiers: Size, pallets: Pallets = 1) -> Stack {
+  require pallets == 1 or pallet.weight is not none
+  claim result.blocks == blocks_in(pallet, pattern, tiers, pallets)
 
-  // No carton leans on anything that isn't there, or is spared a carton that rests on it.
-  claim are_contacts(pallet, result.blocks, result.patches)
+  // Nothing leans on a gap or on anything else that isn't there, or is spared what rests on it.
+  claim are_contacts(pallet, tiers, result.blocks, result.patches)
 
   // A contact that was there twice would seem to press half as hard.
   claim are_in_order(result.patches)
 
   var blocks = List<Block>()
-  for level in 0..tiers {
-    blocks.append(pattern.tier_at(level).placements.map(placement => Block { level, placement }))
+  for number in 1..pallets + 1 {
+    if number > 1 and pallet.weight is some(weight) {
+      blocks.push(Block { pallet: number, tier: 0, body: :pallet(pallet.outline(), weight) })
+    }
+
+    for level in 0..tiers {
+      for placement in pattern.tier_at(level).placements {
+        blocks.push(Block { pallet: number, tier: level + 1, body: :carton(placement) })
+      }
+    }
   }
 
-  Stack { patches: find_patches(pallet, blocks), blocks }
+  Stack { tiers, patches: find_patches(pallet, tiers, blocks), blocks }
 }
 
-fn find_patches(pallet: Pallet, blocks: [Block]) -> List<Patch> {
-  deck = pallet.deck()
-  tops = blocks.map(block => Region.of(block.placement.footprint()))
+fn find_patches(pallet: Pallet, tiers: Size, blocks: [Block]) -> List<Patch> {
+  (deck, underside) = (pallet.deck(), pallet.underside())
+  tops = blocks.map(block => block.side(deck))
   var patches = List<Patch>()
   for upper, block in blocks {
-    bottom = Region.of(block.placement.footprint())
-    if block.level == 0 {
+    bottom = block.side(underside)
+    if block.pallet == 1 and block.tier == 1 {
       add_patches(edit patches, upper, none, bottom.intersection(deck))
     }
 
-    for lower in first_at(blocks, block.level - 1)..first_at(blocks, block.level) {
+    first_below = if block.tier == 0 {
+      first_in(blocks, block.pallet - 1, tiers)
+    } else {
+      first_in(blocks, block.pallet, block.tier - 1)
+    }
+
+    for lower in first_below..first_in(blocks, block.pallet, block.tier) {
       add_patches(edit patches, upper, lower, bottom.intersection(tops[lower]))
     }
   }
@@ -109,14 +166,22 @@ fn find_patches(pallet: Pallet, blocks: [Block]) -> List<Patch> {
   patches
 }
 
-// The position of the first block that's at that level or above it.
-fn first_at(blocks: [Block], level: Int) -> Size {
-  blocks.partition_point(block => block.level < level)
+// The block's top or bottom, where `slats` is that side of a pallet.
+fn Block.side(self, slats: Region) -> Region {
+  if @body is :carton(placement) { Region.of(placement.footprint()) } else { slats }
+}
+
+// The position of the first block that's in that tier of that pallet, or above it.
+fn first_in(blocks: [Block], pallet: Int, tier: Int) -> Size {
+  blocks.partition_point(it => it.pallet < pallet or (it.pallet == pallet and it.tier < tier))
 }
 
 fn add_patches(edit patches: List<Patch>, upper: Size, lower: Size?, contact: Region) {
   for area in contact.parts { patches.push(Patch { upper, lower, area }) }
 }
+
+// How high a block is in the whole pile, where each upper pallet counts as a tier.
+pub fn Stack.level_of(self, block: Block) -> Int { (block.pallet - 1) * (@tiers + 1) + block.tier }
 
 // The rest of the stack, when its first `count` blocks are held as still as the deck.
 pub fn Stack.holding(self, count: Size) -> Stack {
@@ -125,6 +190,7 @@ pub fn Stack.holding(self, count: Size) -> Stack {
   claim if count == 0 { result == self }
 
   Stack {
+    tiers: @tiers,
     blocks: @blocks[count..],
     patches: @patches.filter_map(patch => Patch {
       upper: try Size.of(patch.upper - count),

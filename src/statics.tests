@@ -20,10 +20,10 @@ pub fn can_stand(stack: Stack, inset: F64) -> Bool {
   }
 
   for at, block in stack.blocks {
-    outline = block.placement.footprint()
+    outline = block.footprint()
     (x, y) = (F64(outline.left + outline.right) / 2.0, F64(outline.front + outline.back) / 2.0)
     for axis, amount in [1.0, x / 1000.0, y / 1000.0] {
-      rows[3 * at + axis].push(amount * F64(block.placement.carton.weight))
+      rows[3 * at + axis].push(amount * F64(block.weight()))
     }
   }
 
