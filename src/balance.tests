@@ -3,7 +3,7 @@ import ./layout { Carton, Pattern, Placement, Tier }
 import ./statics
 import ./support
 import ./units { Grams, Length, Position }
-import ./samples { novels, pattern_of, place, random_pattern, roomy_pallet }
+import ./samples { novels, pattern_of, place, random_loaded_pallet, random_pattern, roomy_pallet }
 
 // The grams that pass through each patch, with each tier of the pattern used once.
 fn forces(tiers: [List<Placement>]) -> List<F64> {
@@ -213,6 +213,16 @@ test "a precarious stack stands just when statics says that it can" (seed: u32) 
 test "a ragged stack stands just when statics says that it can" (seed: u32) {
   var rng = random.new(seed)
   expect_verdict_of_statics(Stack(roomy_pallet, random_pattern(edit rng), rng.between(1, 8)))
+}
+
+test "a pile of slatted pallets stands just when statics says that it can, and lawfully" (
+  seed: u32,
+) {
+  var rng = random.new(seed)
+  (pallet, pattern) = random_loaded_pallet(edit rng)
+  stack = Stack(pallet, pattern, rng.between(1, 3), rng.between(2, 4))
+  expect_verdict_of_statics(stack)
+  expect_lawful(stack, settle(stack) catch _ { return })
 }
 
 test "cartons from a gram to a hundred tonnes get a verdict, unless they're on an edge" (

@@ -2,8 +2,10 @@ import random
 import ./geometry { Rectangle }
 import ./layout { Carton, Pallet, Placement }
 import ./samples {
-  novels, pattern_of, place, placement_of, random_pattern, region_of, roomy_pallet,
+  novels, pattern_of, place, placement_of, random_loaded_pallet, random_pattern, region_of,
+  roomy_pallet,
 }
+import ./support
 
 // Each carton's carried and effective loads, with each tier of the pattern used once.
 fn figures(tiers: [List<Placement>]) -> List<(Int, Int)> {
@@ -77,6 +79,17 @@ test "a floor is judged on the support that presses hardest, wherever that one i
   expect carried == 10_000 and 2_660_000 <= effective <= 2_663_000
 }
 
+// Slatted pallets on each other, with each upper one's center inside its supports.
+fn random_pile(edit rng: random.Rng) -> Stack {
+  loop {
+    (pallet, pattern) = random_loaded_pallet(edit rng)
+    tiers = rng.between(1, 3)
+    if support.is_pallet_supported(pallet, pattern, tiers) {
+      return Stack(pallet, pattern, tiers, rng.between(1, 4))
+    }
+  }
+}
+
 // README.md's definition, worked out for one carton at a time.
 fn effective_load_model(stack: Stack, squeezes: [contact.Plane], block: Size) -> F64 {
   var carried = 0.0, on_top = 0.0, underneath = 0.0
@@ -99,9 +112,16 @@ fn effective_load_model(stack: Stack, squeezes: [contact.Plane], block: Size) ->
 
 test "each effective load matches the worst point of its carton's top or bottom" (seed: u32) {
   var rng = random.new(seed)
-  stack = Stack(roomy_pallet, random_pattern(edit rng), rng.between(2, 8))
+  stack = if each(false, true) {
+    random_pile(edit rng)
+  } else {
+    Stack(roomy_pallet, random_pattern(edit rng), rng.between(2, 8))
+  }
+
   squeezes = balance.settle(stack) catch :tips { return }
   for at, load in solve(stack) {
+    if load.block.body is :pallet(_, _) { continue }
+
     // It's rounded to a gram, and the forces only balance to a billionth.
     expected = effective_load_model(stack, squeezes, at)
     expect F64(load.effective).is_near(expected, 0.5 + 1e-8 * expected)
@@ -110,7 +130,12 @@ test "each effective load matches the worst point of its carton's top or bottom"
 
 test "no weight is lost or made on the way down" (seed: u32) {
   var rng = random.new(seed)
-  stack = Stack(roomy_pallet, random_pattern(edit rng), rng.between(1, 8))
+  stack = if each(false, true) {
+    random_pile(edit rng)
+  } else {
+    Stack(roomy_pallet, random_pattern(edit rng), rng.between(1, 8))
+  }
+
   found = solve(stack) catch :tips { return }
   shares = found.flat_map(load => load.shares)
   for load in found {
@@ -120,7 +145,9 @@ test "no weight is lost or made on the way down" (seed: u32) {
 
     received = shares.filter(share => share.onto == load.block)
     expect 2 * (received.sum(share => share.grams) - load.carried).abs() <= received.size + 1
-    expect load.effective >= load.carried and load.shares.all(share => share.grams >= 0)
+    expect load.effective >= load.carried or load.block.body is :pallet(_, _)
+    expect load.shares.all(share => share.grams >= 0)
+    expect load.shares.all(share => load.shares.count(other => other.onto == share.onto) == 1)
   }
 }
 
@@ -134,5 +161,24 @@ test "swapping x and y changes no load" (seed: u32) {
   for at, load in solve(Stack(pallet, pattern_of(swapped), 4)) {
     expect (load.carried - found[at].carried).abs() <= 1
     expect (load.effective - found[at].effective).abs() <= 1
+  }
+}
+
+test "boards and runners that leave no gaps bear as a solid pallet does" (seed: u32) {
+  var rng = random.new(seed)
+  (slatted, pattern) = random_loaded_pallet(edit rng)
+  (length, width, cut) = (slatted.length, slatted.width, rng.between(1, 299))
+  solid = Pallet { ..slatted, boards: region_of([]), runners: region_of([]) }
+  closed = Pallet {
+    ..slatted,
+    boards: region_of([Rectangle.at(0, cut, length, width - cut), Rectangle.at(0, 0, length, cut)]),
+    runners: region_of([Rectangle.at(0, 0, cut, width), Rectangle.at(cut, 0, length - cut, width)]),
+  }
+
+  found = solve(Stack(solid, pattern, 1, 3)) catch :tips { return }
+  for at, load in solve(Stack(closed, pattern, 1, 3)) {
+    expect (load.carried - found[at].carried).abs() <= 1
+    expect (load.effective - found[at].effective).abs() <= 1
+    expect load.shares.map(share => share.onto) == found[at].shares.map(share => share.onto)
   }
 }

@@ -4,7 +4,7 @@ import ./geometry { Rectangle, Region }
 import ./layout { Carton, Pallet, Pattern, Placement, Tier }
 import ./stack { Block }
 import ./support
-import ./units { Position }
+import ./units { Length, Position }
 
 pub const novels = Carton {
   name: "novels",
@@ -57,6 +57,48 @@ pub fn random_pattern(edit rng: random.Rng) -> Pattern {
     pattern = pattern_of(tiers)
     if support.find_unsupported(roomy_pallet, pattern, tiers.size + 1) is none { return pattern }
   }
+}
+
+// A pallet, mostly with boards and runners, and a pattern of which it supports every center.
+pub fn random_loaded_pallet(edit rng: random.Rng) -> (Pallet, Pattern) {
+  loop {
+    (length, width) = (rng.between(300, 1000), rng.between(300, 1000))
+    pallet = Pallet {
+      length,
+      width,
+      max_height: 1000,
+      weight: rng.between(1, 40_000),
+      boards: random_slats(edit rng, length, width),
+      runners: random_slats(edit rng, length, width),
+    }
+
+    pattern = random_pattern(edit rng)
+    if support.find_unsupported(pallet, pattern, 1) is none
+        and support.is_pallet_supported(pallet, pattern, 1) {
+      return (pallet, pattern)
+    }
+  }
+}
+
+// Strips along x or along y, of which some touch. One time in five there are none.
+fn random_slats(edit rng: random.Rng, length: Length, width: Length) -> Region {
+  if rng.below(5) == 0 { return Region.empty() }
+  is_along_x = rng.below(2) == 0
+  across = if is_along_x { width } else { length }
+  var strips = List<Rectangle>(), from = rng.between(0, 30)
+  while from < across {
+    size = min(rng.between(20, 150), across - from)
+    strips.push(
+      if is_along_x {
+        Rectangle.at(0, from, length, size)
+      } else {
+        Rectangle.at(from, 0, size, width)
+      }
+    )
+    from += size + rng.between(0, 2) * rng.between(0, 100)
+  }
+
+  region_of(strips)
 }
 
 fn random_tier(edit rng: random.Rng) -> List<Placement> {

@@ -1,7 +1,7 @@
-// Whether a carton's center of weight lies within its supports, decided in exact integers.
+// Whether a carton's or a pallet's center lies within its supports, decided in exact integers.
 part proofs/support
 
-import ./geometry { Edge, Rectangle }
+import ./geometry { Edge, Rectangle, Region }
 import ./layout { Pallet, Pattern, Placement }
 import ./units { max_length }
 
@@ -175,4 +175,28 @@ pub fn find_unsupported(pallet: Pallet, pattern: Pattern, tiers: Size) -> Unsupp
   }
 
   none
+}
+
+// Where a pallet's underside touches the top tier of a stack that high.
+pub fn supports_of_pallet(pallet: Pallet, pattern: Pattern, tiers: Size) -> List<Rectangle> {
+  require tiers > 0
+  claim every x: Int, y: Int {
+    (any area in result { area.covers(x, y) })
+      == (pallet.underside().covers(x, y)
+        and any placement in pattern.tiers[(tiers - 1) % pattern.tiers.size].placements {
+          placement.occupies(x, y)
+        })
+  }
+
+  underside = pallet.underside()
+  supports_under(pallet, pattern, tiers)
+    .flat_map(top => underside.intersection(Region.of(top)).parts)
+}
+
+// Whether a pallet that's put on a stack that high has its center strictly inside its supports.
+pub fn is_pallet_supported(pallet: Pallet, pattern: Pattern, tiers: Size) -> Bool {
+  require tiers > 0
+  claim result == cannot_topple(pallet.outline(), supports_of_pallet(pallet, pattern, tiers))
+
+  is_supported(pallet.outline(), supports_of_pallet(pallet, pattern, tiers))
 }

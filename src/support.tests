@@ -37,6 +37,19 @@ test "a carton may bridge two boards, but not hang from one over a gap" {
     == Unsupported { level: 0, placement: place(400, 200) }
 }
 
+test "a pallet needs the top tier on both sides of its center" {
+  pallet = Pallet { length: 800, width: 300, max_height: 1000 }
+  pattern = pattern_of([[place(1, 0)], [place(0, 0)]])
+  expect [1, 2, 3].map(tiers => is_pallet_supported(pallet, pattern, tiers)) == [true, false, true]
+}
+
+test "a pallet is only supported where its runners touch" {
+  runners = region_of([0, 700].map(x => Rectangle.at(x, 0, 100, 300)))
+  pallet = Pallet { length: 800, width: 300, max_height: 1000, runners }
+  expect is_pallet_supported(pallet, pattern_of([[place(-301, 0), place(799, 0)]]), 1)
+  expect not is_pallet_supported(pallet, pattern_of([[place(each(0, 200, 300), 0)]]), 1)
+}
+
 // Tries every direction that could be square to a line between two points of a small grid.
 fn is_supported_model(length: Int, width: Int, supports: [Rectangle]) -> Bool {
   var touched = List<(Int, Int)>()
