@@ -1,26 +1,49 @@
-// Decides how many tiers of a pattern a pallet can safely hold.
+// Decides how many tiers of a pattern a pallet can safely hold, alone and in a pile.
 import ./balance
 import ./layout { Pallet, Pattern }
 import ./loads { Load }
 import ./stack { Block, Stack }
 import ./storage { Storage }
 import ./support { Unsupported }
+import ./units { Pallets }
 
-// What's wrong with a stack.
-pub type Obstacle = too_tall(Int) | too_heavy(Int) | crushes(Load) | tips(Block) | unsettled
+// What's wrong with a stack on a single pallet, or else with a pile of that many pallets.
+pub type Obstacle =
+  | too_tall(Int)
+  | too_heavy(Int)
+  | crushes(Load)
+  | tips(Block)
+  | unsettled
+  | in_pile(Pallets, PileFault)
+
+pub type PileFault = crushes(Load) | tips | unsettled
 
 type Assessment = safe(List<Load>) | unsafe(Obstacle)
 
 pub data Totals { cartons: Int = 0, books: Int = 0, height: Int = 0, weight: Int = 0 }
 
-// `obstacle` is what's wrong with one more tier.
-pub data Recommendation { tiers: Size, totals: Totals, loads: List<Load>, obstacle: Obstacle }
+// The weight counts every pallet's own.
+pub data PileTotals { books: Int, weight: Int }
+
+// `totals` are of one pallet, and `loads` of the whole pile. `obstacle` is what's wrong with one
+// more tier.
+pub data Recommendation {
+  tiers: Size,
+  totals: Totals,
+  pile: PileTotals? = none,
+  loads: List<Load>,
+  obstacle: Obstacle,
+}
 
 pub type Advice = unsupported(Unsupported) | stack(Recommendation)
 
 pub spec fn books_in(pattern: Pattern, tiers: Int) -> Int {
   range_list(0, tiers)
     .sum(level => pattern.tiers[level % pattern.tiers.size].placements.sum(it => it.carton.books))
+}
+
+pub spec fn books_of(block: Block) -> Int {
+  if block.body is :carton(placement) { placement.carton.books } else { 0 }
 }
 
 spec fn weight_of(pattern: Pattern, tiers: Int) -> Int {
@@ -56,6 +79,11 @@ fn add_up(pattern: Pattern, tiers: Size) -> Totals {
   }
 
   totals
+}
+
+fn add_up_pile(pallet: Pallet, each_load: Totals, pallets: Pallets) -> PileTotals {
+  empty = pallet.weight else panic("a pallet that's piled has a weight")
+  PileTotals { books: pallets * each_load.books, weight: pallets * (each_load.weight + empty) }
 }
 
 fn tiers_that_fit(pallet: Pallet, pattern: Pattern) -> Size {
@@ -114,6 +142,7 @@ fn assess(pallet: Pallet, storage: Storage, pattern: Pattern, tiers: Size) -> As
     :unsafe(:too_tall(height)) => height == height_of(pattern, tiers) and height > pallet.max_height
     :unsafe(:too_heavy(weight)) =>
       weight == weight_of(pattern, tiers) and pallet.max_load is some(limit) and weight > limit
+    :unsafe(:in_pile(_, _)) => false
   }
 
   totals = add_up(pattern, tiers)
@@ -130,17 +159,85 @@ fn assess(pallet: Pallet, storage: Storage, pattern: Pattern, tiers: Size) -> As
     }
   }
 
+  if worst_crushed(storage, found) is some(worst) { :unsafe(:crushes(worst)) } else { :safe(found) }
+}
+
+fn worst_crushed(storage: Storage, found: [Load]) -> Load? {
+  claim if result is some(worst) {
+    found.has(worst) and not is_borne(storage, worst)
+  } else {
+    every load in found { is_borne(storage, load) }
+  }
+
   crushed = found.filter(load => load.effective > allowed_load(storage, load))
-  if crushed.max_by(load => share_used(storage, load)) is some(worst) {
-    :unsafe(:crushes(worst))
+  crushed.max_by(load => share_used(storage, load))
+}
+
+// Judges one pile of that many finished pallets.
+fn assess_pile(
+  pallet: Pallet,
+  storage: Storage,
+  pattern: Pattern,
+  tiers: Size,
+  pallets: Pallets,
+) -> Assessment {
+  require tiers > 0 and pallet.weight is not none
+  claim if result is :safe(found) {
+    found.map(load => load.block) == stack.blocks_in(pallet, pattern, tiers, pallets)
+      and every load in found { is_borne(storage, load) }
+  }
+
+  // Each verdict has its grounds, so a pile that stands and bears its loads is never turned down.
+  spec whole = Stack(pallet, pattern, tiers, pallets)
+  spec is_held =
+    support.cannot_topple(pallet.outline(), support.supports_of_pallet(pallet, pattern, tiers))
+  claim match result {
+    :safe(found) => is_held and loads.solve(whole) returns solved and solved == found
+    :unsafe(:in_pile(size, fault)) => size == pallets and match fault {
+      :crushes(load) => is_held
+        and loads.solve(whole) returns solved
+        and solved.has(load)
+        and not is_borne(storage, load)
+      :tips => not is_held or loads.solve(whole) fails :tips
+      :unsettled => is_held and loads.solve(whole) fails :unsettled
+    }
+    :unsafe(_) => false
+  }
+
+  if not support.is_pallet_supported(pallet, pattern, tiers) {
+    return :unsafe(:in_pile(pallets, :tips))
+  }
+
+  found = loads.solve(Stack(pallet, pattern, tiers, pallets)) catch collapse {
+    return match collapse {
+      :tips => :unsafe(:in_pile(pallets, :tips))
+      :unsettled => :unsafe(:in_pile(pallets, :unsettled))
+    }
+  }
+
+  if worst_crushed(storage, found) is some(worst) {
+    :unsafe(:in_pile(pallets, :crushes(worst)))
   } else {
     :safe(found)
   }
 }
 
-// A pallet is built a tier at a time, so the search stops at the first stack that's unsafe, even if
-// a further tier would have steadied it. The height limit ends the search if nothing else does.
+// Gives what's wrong with the smallest unsafe pile, or else the loads in the whole one.
+fn assess_piles(pallet: Pallet, storage: Storage, pattern: Pattern, tiers: Size) -> Assessment {
+  require tiers > 0 and storage.pile > 1 and pallet.weight is not none
+
+  for pallets in 2..storage.pile {
+    if assess_pile(pallet, storage, pattern, tiers, pallets) is :unsafe(obstacle) {
+      return :unsafe(obstacle)
+    }
+  }
+
+  assess_pile(pallet, storage, pattern, tiers, storage.pile)
+}
+
 pub fn advise(pallet: Pallet, storage: Storage, pattern: Pattern) -> Advice {
+  require storage.pile == 1 or pallet.weight is not none
+
   // A pattern fails as unsupported if a carton in it can fall, and only then.
   claim match result {
     :unsupported(found) => needs_support(pallet, pattern, found.level)
@@ -163,23 +260,70 @@ pub fn advise(pallet: Pallet, storage: Storage, pattern: Pattern) -> Advice {
       and is_within_limits(pallet, pattern, best.tiers)
   }
 
-  // There's a load for each carton in the stack, and the totals are of those same cartons.
+  // There's a load for each carton and upper pallet in the pile, and the totals are of one pallet.
   claim if result is :stack(best) {
-    best.loads.map(load => load.block) == stack.cartons_in(pattern, best.tiers, 1)
-      and best.totals.cartons == best.loads.size
+    best.loads.map(load => load.block)
+        == (if best.tiers == 0 {
+          []
+        } else {
+          stack.blocks_in(pallet, pattern, best.tiers, storage.pile)
+        })
+      and best.totals.cartons == stack.cartons_in(pattern, best.tiers, 1).size
       and best.totals.weight == weight_of(pattern, best.tiers)
       and best.totals.height == height_of(pattern, best.tiers)
   }
 
-  // It's safe all the way up, and one more tier isn't.
-  claim if result is :stack(best) {
-    (every tiers in 1..=best.tiers { assess(pallet, storage, pattern, tiers) is :safe(_) })
-      and assess(pallet, storage, pattern, best.tiers + 1) == :unsafe(best.obstacle)
+  // A pile's totals are the sums over all that's in it, with the lowest pallet.
+  claim if result is :stack(best) and best.tiers > 0 and storage.pile > 1 {
+    spec blocks = stack.blocks_in(pallet, pattern, best.tiers, storage.pile)
+    best.pile is some(pile)
+      and pile.books == blocks.sum(books_of)
+      and pallet.weight is some(lowest)
+      and pile.weight == lowest + blocks.sum(block => block.weight())
   }
 
-  // The loads that are reported are the recommended stack's own.
+  // It's safe all the way up, and in each pile that's left as its pallets are lifted off.
   claim if result is :stack(best) and best.tiers > 0 {
-    assess(pallet, storage, pattern, best.tiers) == :safe(best.loads)
+    (every tiers in 1..=best.tiers { assess(pallet, storage, pattern, tiers) is :safe(_) })
+      and every pallets in 2..=storage.pile {
+        assess_pile(pallet, storage, pattern, best.tiers, pallets) is :safe(_)
+      }
+  }
+
+  // Any taller stack can't be built on a single pallet, or is unsafe in one of the piles.
+  claim if result is :stack(best) {
+    every taller: Size {
+      if taller > best.tiers {
+        (any tiers in 1..=taller { assess(pallet, storage, pattern, tiers) is :unsafe(_) })
+          or any pallets in 2..=storage.pile {
+            assess_pile(pallet, storage, pattern, taller, pallets) is :unsafe(_)
+          }
+      }
+    }
+  }
+
+  // What's wrong with one more tier is told of a single pallet, or else of the smallest unsafe
+  // pile.
+  claim if result is :stack(best) {
+    if best.obstacle is :in_pile(size, _) {
+      assess(pallet, storage, pattern, best.tiers + 1) is :safe(_)
+        and 2 <= size <= storage.pile
+        and assess_pile(pallet, storage, pattern, best.tiers + 1, size) == :unsafe(best.obstacle)
+        and every pallets in 2..size {
+          assess_pile(pallet, storage, pattern, best.tiers + 1, pallets) is :safe(_)
+        }
+    } else {
+      assess(pallet, storage, pattern, best.tiers + 1) == :unsafe(best.obstacle)
+    }
+  }
+
+  // The loads that are reported are the recommended stack's own, or the whole pile's.
+  claim if result is :stack(best) and best.tiers > 0 {
+    if storage.pile == 1 {
+      assess(pallet, storage, pattern, best.tiers) == :safe(best.loads)
+    } else {
+      assess_pile(pallet, storage, pattern, best.tiers, storage.pile) == :safe(best.loads)
+    }
   }
 
   // Whatever the storage, nobody is told to load a carton past its rated strength.
@@ -194,24 +338,49 @@ pub fn advise(pallet: Pallet, storage: Storage, pattern: Pattern) -> Advice {
     return :unsupported(carton)
   }
 
+  alone = tallest_alone(pallet, storage, pattern)
+  :stack(if storage.pile == 1 { alone } else { tallest_in_pile(pallet, storage, pattern, alone) })
+}
+
+// A pallet is built a tier at a time, so the search stops at the first stack that's unsafe, even if
+// a further tier would have steadied it. The height limit ends the search if nothing else does.
+fn tallest_alone(pallet: Pallet, storage: Storage, pattern: Pattern) -> Recommendation {
   var tiers: Size = 0, safe_loads = List<Load>()
   loop {
-    invariant tiers <= room
-
     match take assess(pallet, storage, pattern, tiers + 1) {
       :safe(found) => safe_loads = found
       :unsafe(obstacle) => {
-        return :stack(Recommendation {
-          tiers,
-          totals: add_up(pattern, tiers),
-          loads: safe_loads,
-          obstacle,
-        })
+        return Recommendation { tiers, totals: add_up(pattern, tiers), loads: safe_loads, obstacle }
       }
     }
 
     tiers += 1
   }
+}
+
+// Only finished pallets are piled, and a taller stack may suit the runners better than a shorter
+// one. So this search goes down from the tallest that can be built.
+fn tallest_in_pile(
+  pallet: Pallet,
+  storage: Storage,
+  pattern: Pattern,
+  alone: Recommendation,
+) -> Recommendation {
+  require storage.pile > 1 and pallet.weight is not none
+
+  var obstacle = alone.obstacle
+  for tiers in reverse 1..alone.tiers + 1 {
+    match take assess_piles(pallet, storage, pattern, tiers) {
+      :safe(found) => {
+        totals = add_up(pattern, tiers)
+        pile = add_up_pile(pallet, totals, storage.pile)
+        return Recommendation { tiers, totals, pile, loads: found, obstacle }
+      }
+      :unsafe(fault) => obstacle = fault
+    }
+  }
+
+  Recommendation { tiers: 0, totals: Totals {}, loads: [], obstacle }
 }
 
 pub fn Advice.is_usable(self) -> Bool { self is :stack(best) and best.tiers > 0 }

@@ -1,6 +1,10 @@
 import random
+import ./geometry { Rectangle }
 import ./layout { Carton, Placement }
-import ./samples { novels, pattern_of, place, placement_of, random_pattern, roomy_pallet }
+import ./samples {
+  novels, pattern_of, place, placement_of, random_loaded_pallet, random_pattern, region_of,
+  roomy_pallet,
+}
 import ./storage { Humidity }
 import ./units { Position }
 
@@ -141,4 +145,84 @@ test "the carton that's said to tip is one that falls, whatever stands beside it
   :tips(named) = best.obstacle else return
   pile = piles[placement_of(named).y / 350][..best.tiers + 1 - bases]
   expect any level in 1..named.tier - bases { topples_at(pile, level) }
+}
+
+const snug_pallet = Pallet { length: 400, width: 300, max_height: 10_000, weight: 10_000 }
+
+test "a carton in a pile may bear exactly its strength, and not a gram more" {
+  storage = Storage { ..dry, pile: 2 }
+  best = recommended([[place(0, 0)]], storage, snug_pallet)
+  expect best.tiers == 5 and best.loads[0].effective == 100_000
+  expect best.pile == PileTotals { books: 240, weight: 120_000 }
+  expect recommended([[place(0, 0)]], storage, Pallet { ..snug_pallet, weight: 10_001 }).tiers == 4
+}
+
+test "the limits count one pallet's cartons alone, and are named before a pile's faults" {
+  pallet = Pallet { ..snug_pallet, max_height: 600, max_load: 20_000 }
+  best = recommended([[place(0, 0)]], Storage { ..dry, pile: 3 }, pallet)
+  expect best.tiers == 2 and best.obstacle == :too_heavy(30_000)
+}
+
+test "a pallet whose center is off its supports tips, even if its load would hold it down" {
+  pallet = Pallet { ..snug_pallet, length: 800, weight: 1 }
+  expect loads.solve(Stack(pallet, pattern_of([[place(0, 0)]]), 1, 2)) succeeds
+  best = recommended([[place(0, 0)]], Storage { ..dry, pile: 4 }, pallet)
+  expect best.tiers == 0 and best.obstacle == :in_pile(2, :tips)
+}
+
+test "a pallet whose center is on its supports still tips if its load is beyond them" {
+  runners = region_of([Rectangle.at(300, 0, 200, 300)])
+  pallet = Pallet { ..snug_pallet, length: 800, weight: 1000, runners }
+  best = recommended([[place(50, 0)]], Storage { ..dry, pile: 2 }, pallet)
+  expect best.tiers == 0 and best.obstacle == :in_pile(2, :tips)
+}
+
+test "a pile is only made of pallets that can be built on their own" {
+  strong = Carton { ..novels, strength: 100_000_000 }
+  tiers = [0, 140, 280, 100].map(x => [place(x, 0, strong)].list())
+  best = recommended(tiers, Storage { ..dry, pile: 2 }, Pallet { ..snug_pallet, length: 600 })
+  expect best.tiers == 2 and best.obstacle is :tips(Block { tier: 2, .. })
+}
+
+// Whether a pile stands and crushes no carton.
+fn is_safe_model(
+  pallet: Pallet,
+  storage: Storage,
+  pattern: Pattern,
+  tiers: Size,
+  pallets: Pallets,
+) -> Bool {
+  built = Stack(pallet, pattern, tiers, pallets)
+  for at, block in built.blocks {
+    under = built.patches.filter(patch => patch.upper == at).map(patch => patch.area)
+    if not support.is_supported(block.footprint(), under) { return false }
+  }
+
+  found = loads.solve(built) catch _ { return false }
+  found.all(
+    load => load.block.tier == 0
+      or load.effective <= storage.allowed_load(placement_of(load.block).carton.strength)
+  )
+}
+
+test "the advice for a pile is the best of trying every number of tiers in every pile" (seed: u32) {
+  var rng = random.new(seed)
+  (pallet, pattern) = random_loaded_pallet(edit rng)
+  storage = Storage { humidity: rng.between(50, 80), pile: rng.between(2, 4) }
+  var expected = 0
+  for tiers in 1..=tiers_that_fit(pallet, pattern) {
+    if not is_safe_model(pallet, storage, pattern, tiers, 1) { break }
+    if every pallets in 2..=storage.pile {
+      is_safe_model(pallet, storage, pattern, tiers, pallets)
+    } {
+      expected = tiers
+    }
+  }
+
+  best = recommended(pattern.tiers.map(tier => tier.placements), storage, pallet)
+  expect best.tiers == expected
+  cartons =
+    best.loads.filter(load => load.block.tier > 0).map(load => placement_of(load.block).carton)
+  expect cartons.size == storage.pile * best.totals.cartons
+  expect (best.pile?.books else 0) == cartons.sum(carton => Int(carton.books))
 }

@@ -79,13 +79,21 @@ fn why_no_more(best: Recommendation, storage: Storage) -> Text {
   harm = match best.obstacle {
     :too_tall(height) => "make it {height} mm high, which is over the limit"
     :too_heavy(grams) => "make it weigh {exact_kg(grams)}, which is over the limit"
-    :crushes(load) => "crush {located(load.block)}: {exact_kg(load.effective)} effective, "
-      + "{exact_kg(advice.allowed_load(storage, load))} allowed"
+    :crushes(load) => "crush {located(load.block)}: {overload(load, storage)}"
     :tips(block) => "tip over {located(block)}"
     :unsettled => "leave it too near to tipping for its loads to be worked out"
+    :in_pile(size, :crushes(load)) => "crush {located(load.block)} of pallet {load.block.pallet}, "
+      + "in a pile of {size}: {overload(load, storage)}"
+    :in_pile(size, :tips) => "tip over a pile of {size}"
+    :in_pile(size, :unsettled) =>
+      "leave a pile of {size} too near to tipping for its loads to be worked out"
   }
 
   "Tier {best.tiers + 1} would {harm}."
+}
+
+fn overload(load: Load, storage: Storage) -> Text {
+  "{exact_kg(load.effective)} effective, {exact_kg(advice.allowed_load(storage, load))} allowed"
 }
 
 fn most_loaded(loads: [Load], storage: Storage, listed: Int) -> List<Text> {

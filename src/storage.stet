@@ -1,5 +1,5 @@
 // How much of a carton's dry strength can be relied on in storage.
-import ./units { Grams }
+import ./units { Grams, Pallets }
 
 // Relative humidity, in percent.
 pub type Humidity = Int where 0 <= it <= 100
@@ -9,7 +9,8 @@ pub type Hundredths = Decimal(2)
 // What a carton's strength is divided by, for long storage and rough handling.
 pub type SafetyFactor = Hundredths where 1 <= it <= 100
 
-pub data Storage { humidity: Humidity, safety: SafetyFactor = 1 }
+// `pile` is how many identically loaded pallets stand on each other.
+pub data Storage { humidity: Humidity, safety: SafetyFactor = 1, pile: Pallets = 1 }
 
 type Permille = Int where 0 <= it <= 1000
 
