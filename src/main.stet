@@ -7,6 +7,7 @@ import system
 import ./advice
 import ./plan { Plan, Refusal }
 import ./report
+import ./stack
 
 // The report is the only advice that's printed.
 claim never uses Stdout except [print_report, cli.read, cli.report]
@@ -49,6 +50,23 @@ fn print_report(given: Plan, options: Options) -> Bool {
     }
   }
 
+  // A pile's stated books are those in all of its cartons.
+  claim if succeeds and given.storage.pile > 1 {
+    every pattern in given.patterns {
+      if advice.advise(given.pallet, given.storage, pattern) is :stack(best) and best.tiers > 0 {
+        any print_lines(lines) returned _ {
+          lines.size > 2
+            and report.is_heading(lines[0], pattern, :stack(best))
+            and report.is_pile_line(
+              lines[2],
+              given.storage.pile,
+              stack.blocks_in(given.pallet, pattern, best.tiers, given.storage.pile),
+            )
+        }
+      }
+    }
+  }
+
   claim if succeeds {
     result == every pattern in given.patterns {
       advice.advise(given.pallet, given.storage, pattern) is :stack(best) and best.tiers > 0
@@ -63,7 +81,7 @@ fn print_report(given: Plan, options: Options) -> Bool {
     print_lines([""])
     print_lines(report.verdict(pattern, found, given.storage, options.top))
     if options.paths and found is :stack(best) and best.tiers > 0 {
-      print_lines(report.load_paths(best.loads))
+      print_lines(report.load_paths(best.loads, given.storage))
     }
   }
 

@@ -1,4 +1,4 @@
-// Puts the advice into words. Tiers are numbered from 1, at the bottom.
+// Puts the advice into words. Tiers and pallets are numbered from 1, at the bottom.
 import unicode
 import ./advice { Advice, Recommendation }
 import ./layout { Pallet, Pattern }
@@ -35,13 +35,32 @@ pub spec fn is_heading(line: Str, pattern: Pattern, found: Advice) -> Bool {
   }
 }
 
+// Whether the line gives a pile's size, and the books in all of its cartons.
+pub spec fn is_pile_line(line: Str, pallets: Int, blocks: [Block]) -> Bool {
+  books = blocks.sum(advice.books_of)
+  line.starts_with(
+    "  A pile of "
+      + decimal_with_commas(pallets)
+      + " holds "
+      + decimal_with_commas(books)
+      + if books == 1 { " book and " } else { " books and " }
+  )
+}
+
 // `listed` is how many of the most loaded cartons to show.
 pub fn verdict(pattern: Pattern, found: Advice, storage: Storage, listed: Int) -> List<Text> {
   proved require if found is :stack(best) {
     best.totals.books == advice.books_in(pattern, best.tiers)
   }
 
+  proved require if found is :stack(best) and best.pile is some(pile) {
+    pile.books == best.loads.map(load => load.block).sum(advice.books_of)
+  }
+
   claim result.size > 0 and is_heading(result[0], pattern, found)
+  claim if found is :stack(best) and best.tiers > 0 and best.pile is not none {
+    result.size > 2 and is_pile_line(result[2], storage.pile, best.loads.map(load => load.block))
+  }
 
   match found {
     :unsupported(carton) => [
@@ -68,11 +87,16 @@ fn why_unsupported(pattern: Pattern, carton: Unsupported) -> Text {
 
 fn summary(pattern: Pattern, best: Recommendation, storage: Storage) -> List<Text> {
   totals = best.totals
-  [
+  var lines: List<Text> = [
     "Pattern {pattern.name}: {best.tiers.with_noun("tier", "tiers")}, {totals.books.with_noun("book", "books")}",
     "  {totals.cartons.with_noun("carton", "cartons")}, {totals.height} mm high, {exact_kg(totals.weight)}.",
-    "  {why_no_more(best, storage)}",
   ]
+  if best.pile is some(pile) {
+    books = pile.books.with_noun("book", "books")
+    lines.push("  A pile of {storage.pile} holds {books} and weighs {exact_kg(pile.weight)}.")
+  }
+
+  lines + ["  {why_no_more(best, storage)}"]
 }
 
 fn why_no_more(best: Recommendation, storage: Storage) -> Text {
@@ -102,12 +126,13 @@ fn most_loaded(loads: [Load], storage: Storage, listed: Int) -> List<Text> {
   if ranked.is_empty() { return [] }
 
   var rows: List<List<Text>> = [
-    ["most loaded", "tier", "carries kg", "effective kg", "allowed kg", "used"],
+    ["most loaded", "pallet", "tier", "carries kg", "effective kg", "allowed kg", "used"],
   ]
   for load in ranked.first_items(listed) {
     allowed = advice.allowed_load(storage, load)
     rows.push([
-      "{name_of(load.block)}",
+      name_of(load.block),
+      "{load.block.pallet}",
       "{load.block.tier}",
       rounded_kg(load.carried),
       rounded_kg(load.effective),
@@ -116,29 +141,39 @@ fn most_loaded(loads: [Load], storage: Storage, listed: Int) -> List<Text> {
     ])
   }
 
-  indented_table(rows, [:left, :right, :right, :right, :right, :right])
+  indented_table(rows, [:left, :right, :right, :right, :right, :right, :right], storage)
 }
 
-// Every carton from the top tier down, with the weight that it passes to each of its supports.
-pub fn load_paths(loads: [Load]) -> List<Text> {
-  var rows: List<List<Text>> = [["load path", "tier", "carries kg", "passes kg", "onto"]]
-  for load in loads.sorted_by(load => -load.block.tier) {
+// Every block from the top down, with the weight that it passes to each of its supports.
+pub fn load_paths(loads: [Load], storage: Storage) -> List<Text> {
+  var rows: List<List<Text>> = [["load path", "pallet", "tier", "carries kg", "passes kg", "onto"]]
+  for load in loads.sorted_by(load => (-load.block.pallet, -load.block.tier)) {
     for at, share in load.shares {
-      carton: List<Text> = if at > 0 {
-        ["", "", ""]
+      upper: List<Text> = if at > 0 {
+        ["", "", "", ""]
       } else {
-        ["{name_of(load.block)}", "{load.block.tier}", rounded_kg(load.carried)]
+        [name_of(load.block), "{load.block.pallet}", "{load.block.tier}", rounded_kg(load.carried)]
       }
 
-      onto = if share.onto is some(block) { "{name_of(block)}" } else { "the pallet" }
-      rows.push(carton + [rounded_kg(share.grams), onto])
+      onto = if share.onto is some(block) { name_of(block) } else { "the pallet" }
+      rows.push(upper + [rounded_kg(share.grams), onto])
     }
   }
 
-  indented_table(rows, [:left, :right, :right, :right, :left])
+  indented_table(rows, [:left, :right, :right, :right, :right, :left], storage)
 }
 
-fn indented_table(rows: [List<Text>], alignments: [unicode.Align]) -> List<Text> {
+// Each table's second column is the pallet, which is left out if there's no pile.
+fn indented_table(
+  take rows: List<List<Text>>,
+  take alignments: List<unicode.Align>,
+  storage: Storage,
+) -> List<Text> {
+  if storage.pile == 1 {
+    for edit row in rows { _ = row.remove(1) }
+    _ = alignments.remove(1)
+  }
+
   var lines: List<Text> = [""]
   for line in unicode.format_table(rows, alignments).lines() { lines.push("  {line}") }
   lines

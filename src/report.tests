@@ -1,6 +1,9 @@
 import random
+import ./geometry { Rectangle }
 import ./layout { Carton, Placement }
-import ./samples { novels, pattern_of, place, placement_of, random_pattern, roomy_pallet }
+import ./samples {
+  novels, pattern_of, place, placement_of, random_pattern, region_of, roomy_pallet,
+}
 import ./storage { Humidity }
 import ./units { Grams }
 
@@ -60,6 +63,36 @@ test "ties go to the lower tier, and then to the plan's order" {
     "novels at (0, 0) 1 20.0 20.0 100.0 20%",
     "novels at (0, 0) 2 10.0 10.0 50.0 20%",
     "novels at (400, 0) 2 10.0 10.0 50.0 20%",
+  ]
+}
+
+const two_high = Storage { ..dry, pile: 2 }
+
+test "in a pile, ties go to the lower pallet, and no pallet is listed" {
+  strong = Carton { ..novels, strength: 300_000 }
+  pallet = Pallet { length: 400, width: 300, max_height: 400, weight: 10_000 }
+  expect verdict_on(pallet, two_high, pattern_of([[place(0, 0)], [place(0, 0, strong)]]))[5..] == [
+    "most loaded pallet tier carries kg effective kg allowed kg used",
+    "novels at (0, 0) 1 1 40.0 40.0 100.0 40%",
+    "novels at (0, 0) 1 2 30.0 30.0 300.0 10%",
+    "novels at (0, 0) 2 1 10.0 10.0 100.0 10%",
+  ]
+}
+
+test "a pile that's balanced on an edge is said to be too near to tipping" {
+  // The upper pallet's center is 50 mm inside its runner, and its carton's is 50 mm outside.
+  runners = region_of([Rectangle.at(350, 0, 150, 300)])
+  pallet = Pallet { length: 800, width: 300, max_height: 600, weight: 10_000, runners }
+  expect verdict_on(pallet, two_high, pattern_of([[place(100, 0)]]))[1]
+    == "Tier 1 would leave a pile of 2 too near to tipping for its loads to be worked out."
+}
+
+test "what's wrong with a single pallet is said without naming a pallet or a pile" {
+  pallet = Pallet { length: 400, width: 300, max_height: 600, weight: 1000 }
+  pattern = pattern_of([[place(0, 0)], [place(0, 0, Carton { ..novels, weight: 101_000 })]])
+  expect verdict_on(pallet, two_high, pattern)[2..4] == [
+    "A pile of 2 holds 48 books and weighs 22 kg.",
+    "Tier 2 would crush novels at (0, 0) in tier 1: 101 kg effective, 100 kg allowed.",
   ]
 }
 
