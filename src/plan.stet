@@ -5,10 +5,11 @@ import ./entry { Entry, Mistake }
 import ./geometry { Rectangle, Region }
 import ./layout { Carton, Pallet, Pattern, Placement, Tier }
 import ./storage { Hundredths, Storage }
-import ./units { Position, max_length }
+import ./units { Position, max_length, max_pile }
 import ./wording { Listing, Reading, kind_of, slat_of, spot_of }
 
 pub data Plan { pallet: Pallet, storage: Storage, patterns: List<Pattern> }
+  where storage.pile == 1 or pallet.weight is not none
 
 // `line` is none if the mistake is something that the whole file lacks.
 pub data Refusal { line: Int?, message: Text }
@@ -26,13 +27,14 @@ type Draft {
 // The most cartons that one `place` line lays in each direction.
 const max_repeats = 100
 
-// The plan has the text's pallet, boards, storage and patterns, and each tier has just the cartons
-// that its lines place.
+// The plan has the text's pallet, boards, runners, storage and patterns, and each tier has just the
+// cartons that its lines place.
 pub spec fn Plan.is_written_in(self, text: Str) -> Bool {
   wording.reading_of_text(text) is some(reading)
     and reading.pallet is some(pallet)
     and wording.describes_pallet(pallet, @pallet)
     and wording.describes_slats(reading.boards, @pallet.boards, @pallet)
+    and wording.describes_slats(reading.runners, @pallet.runners, @pallet)
     and reading.storage is some(storage)
     and wording.describes_storage(storage, @storage)
     and reading.patterns == @patterns.map(wording.listing_of)
@@ -47,9 +49,9 @@ pub fn parse(text: Str) -> Plan {
     fails
   }
 
-  // So is one that lays two boards on the same ground.
+  // So is one that lays two boards, or two runners, on the same ground.
   claim if wording.reading_of_text(text) is some(reading)
-      and not wording.are_clear(reading.boards) {
+      and not (wording.are_clear(reading.boards) and wording.are_clear(reading.runners)) {
     fails
   }
 
@@ -65,6 +67,13 @@ pub fn parse(text: Str) -> Plan {
 
   pallet = draft.pallet else fail Refusal { line: none, message: "the plan has no pallet line" }
   storage = draft.storage else fail Refusal { line: none, message: "the plan has no storage line" }
+  if storage.pile > 1 and pallet.weight is none {
+    fail Refusal {
+      line: none,
+      message: "a pile of {storage.pile} needs weight= on the pallet line",
+    }
+  }
+
   if draft.patterns.is_empty() {
     fail Refusal { line: none, message: "the plan has no pattern" }
   }
@@ -86,10 +95,12 @@ fn Draft.read(edit self, take entry: Entry, line: Int) {
       if @pallet is not none { fail Mistake { message: "there's already a pallet line" } }
       @pallet = read_pallet(edit entry)
     }
-    "board" => {
-      edit pallet = @pallet else fail Mistake { message: "board needs a pallet line above it" }
+    "board" | "runner" => {
+      edit pallet = @pallet
+        else fail Mistake { message: "{entry.keyword} needs a pallet line above it" }
       outline = pallet.outline()
-      read_slat(edit entry, outline, edit pallet.boards)
+      edit slats = if entry.keyword == "board" { pallet.boards } else { pallet.runners }
+      read_slat(edit entry, outline, edit slats)
     }
     "storage" => {
       if @storage is not none { fail Mistake { message: "there's already a storage line" } }
@@ -118,7 +129,7 @@ fn Draft.read(edit self, take entry: Entry, line: Int) {
     }
     "place" => @place_all(read_placements(edit entry, @cartons))
     else => fail Mistake {
-      message: "a line starts with pallet, board, storage, carton, pattern, tier or place, not {entry.keyword}",
+      message: "a line starts with pallet, board, runner, storage, carton, pattern, tier or place, not {entry.keyword}",
     }
   }
 
@@ -127,17 +138,20 @@ fn Draft.read(edit self, take entry: Entry, line: Int) {
 
 fn read_pallet(edit entry: Entry) -> Pallet {
   claim if succeeds { wording.describes_pallet(old entry.words, result) }
-  claim if succeeds { result.boards.parts.is_empty() }
+  claim if succeeds {
+    result.boards.parts.is_empty() and result.runners.parts.is_empty()
+  }
 
   Pallet {
     length: entry.length("length"),
     width: entry.length("width"),
     max_height: entry.length("max-height"),
     max_load: if entry.has("max-load") { entry.weight("max-load") } else { none },
+    weight: if entry.has("weight") { entry.weight("weight") } else { none },
   }
 }
 
-// Adds a board to the others of a pallet with that outline.
+// Adds a board or a runner to the others of its kind, on a pallet with that outline.
 fn read_slat(edit entry: Entry, outline: Rectangle, edit slats: Region) {
   claim if succeeds {
     wording.described_slat(old entry.words) is some(slat)
@@ -163,8 +177,13 @@ fn read_storage(edit entry: Entry) -> Storage {
   claim if succeeds { wording.describes_storage(old entry.words, result) }
 
   humidity = entry.whole("humidity", 0, 100, "percent")
-  if not entry.has("safety") { return Storage { humidity } }
-  Storage { humidity, safety: entry.decimal<Hundredths>("safety", 1, 100, "1 to 100") }
+  var storage = Storage { humidity }
+  if entry.has("safety") {
+    storage.safety = entry.decimal<Hundredths>("safety", 1, 100, "1 to 100")
+  }
+
+  if entry.has("pile") { storage.pile = entry.whole("pile", 1, max_pile) }
+  storage
 }
 
 fn read_carton(edit entry: Entry) -> Carton {

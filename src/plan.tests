@@ -58,15 +58,17 @@ test "reads boards that touch each other and the pallet's edges, even in the mid
   expect found.patterns[0].tiers[0].placements.size == 2
 }
 
-test "refuses a board that's a millimeter past any edge of the pallet" {
+test "refuses a board or a runner that's a millimeter past any edge of the pallet" {
   (x, y) = each((-1, 0), (0, -1), (1001, 0), (0, 901), (5000, 5000))
-  expect refusal("board x={x} y={y} length=200 width=100")
-    == "4: the board at ({x}, {y}) isn't within the pallet"
+  kind = each("board", "runner")
+  expect refusal("{kind} x={x} y={y} length=200 width=100")
+    == "4: the {kind} at ({x}, {y}) isn't within the pallet"
 }
 
-test "refuses the later of two boards that overlap" {
-  boards = [0, 500, 99].map(y => "board x=0 y={y} length=800 width=100\n")
-  expect refusal(boards.join("")) == "6: the board at (0, 99) overlaps the one at (0, 0)"
+test "refuses the later of two boards or two runners that overlap" {
+  kind = each("board", "runner")
+  slats = [0, 500, 99].map(y => "{kind} x=0 y={y} length=800 width=100\n")
+  expect refusal(slats.join("")) == "6: the {kind} at (0, 99) overlaps the one at (0, 0)"
 }
 
 test "refuses a board that's above the pallet line, or isn't given in full" {
@@ -80,6 +82,35 @@ test "refuses a board that's above the pallet line, or isn't given in full" {
     == "4: length must be a whole number from 1 to 10000 mm"
   expect refusal("board x=0 y=0 length=1 width=1 turned")
     == "4: board has an unknown or repeated word: turned"
+}
+
+test "reads a pile, with runners that lie under boards" {
+  text = heading.replace("max-load=", "weight=22.5 max-load=").replace("safety=", "pile=3 safety=")
+    + one_carton
+    + "runner x=0 y=0 length=1200 width=100\nboard x=0 y=0 length=50 width=1000"
+  found = parse(text)
+  expect found.storage == Storage { humidity: 80, safety: 1.5, pile: 3 }
+  expect found.pallet.weight == 22_500
+  expect found.pallet.runners.parts == [Rectangle.at(0, 0, 1200, 100)]
+  expect found.pallet.boards.parts == [Rectangle.at(0, 0, 50, 1000)]
+}
+
+test "refuses a runner that's above the pallet line" {
+  expect parse("runner x=0 y=0 length=1 width=1\n" + heading) fails Refusal {
+    line: some(1),
+    message: "runner needs a pallet line above it",
+  }
+}
+
+test "only a pile above 1 needs the pallet's weight, whichever line comes first" {
+  lines = heading.lines()
+  (first, second) = each((0, 1), (1, 0))
+  text = "{lines[first]}\n{lines[second]}\n{lines[2]}\n{one_carton}"
+  expect parse(text.replace("safety=1.5", "pile=1")) succeeds
+  expect parse(text.replace("safety=1.5", "pile=4")) fails Refusal {
+    line: none,
+    message: "a pile of 4 needs weight= on the pallet line",
+  }
 }
 
 test "refuses a plan with a part missing" {
@@ -110,7 +141,7 @@ test "refuses a part that's given twice" {
 
 test "refuses unknown words and numbers out of range" {
   expect refusal("layer")
-    == "4: a line starts with pallet, board, storage, carton, pattern, tier or place, not layer"
+    == "4: a line starts with pallet, board, runner, storage, carton, pattern, tier or place, not layer"
   expect refusal("pattern a\ntier\nplace novels x=0 y=0\nplace novels x=-300 y=0 turnd")
     == "7: place has an unknown or repeated word: turnd"
   expect refusal("pattern a\ntier\nplace novels x=0 y=0 columns=27")
@@ -131,8 +162,8 @@ test "a misspelled word is refused on every kind of line, and never just left ou
 // A plan that has every kind of number, with one of them replaced.
 fn is_accepted_with(key: Str, value: Str) -> Bool {
   text = """
-    pallet length=1 width=1 max-height=1 max-load=1
-    storage humidity=1 safety=1
+    pallet length=1 width=1 max-height=1 max-load=1 weight=1
+    storage humidity=1 safety=1 pile=1
     carton dice length=1 width=1 height=1 weight=1 strength=1 books=1
     pattern a
     tier
@@ -152,12 +183,23 @@ test "each number may reach the ends of its range, but not pass them" {
     ("gap", ["-1", "0", "10000", "10001"]),
     ("books", ["-1", "0", "1000000", "1000001"]),
     ("humidity", ["-1", "0", "100", "101"]),
+    ("pile", ["0", "1", "4", "5"]),
     ("safety", ["0.99", "1", "100", "100.01"]),
   )
   for key in keys.words() {
     expect is_accepted_with(key, lowest) and is_accepted_with(key, highest)
     expect not is_accepted_with(key, below) and not is_accepted_with(key, above)
   }
+}
+
+test "a damaged plan of a pile is read or refused, without a panic" (position: u16, new_byte: u8?) {
+  text = heading.replace("max-load=", "weight=25 max-load=").replace("safety=", "pile=2 safety=")
+    + "board x=0 y=0 length=1200 width=99\nboard x=0 y=99 length=9 width=901\n"
+    + "runner x=1100 y=0 length=100 width=1000\n"
+  var input = (text + one_carton).into_bytes()
+  index = Int(position) % input.size
+  if new_byte is some(byte) { input[index] = byte } else { input.truncate(index) }
+  _ = parse(input.utf8_lossy()) catch _ { return }
 }
 
 test "a damaged plan is read or refused, without a panic" (position: u16, new_byte: u8?) {

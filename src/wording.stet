@@ -3,7 +3,7 @@
 import ./geometry { Rectangle, Region }
 import ./layout { Carton, Pallet, Pattern, Placement }
 import ./storage { Hundredths, Storage }
-import ./units { Kilograms }
+import ./units { Grams, Kilograms }
 
 pub spec fn words_in(line: [u8]) -> [[u8]] { line.cut('#').0.word_list() }
 
@@ -30,14 +30,15 @@ pub spec fn describes_pallet(words: [[u8]], pallet: Pallet) -> Bool {
   number_of(words, "length") == pallet.length
     and number_of(words, "width") == pallet.width
     and number_of(words, "max-height") == pallet.max_height
-    and if pallet.max_load is some(limit) {
-      grams_of(words, "max-load") == limit
-    } else {
-      value_of(words, "max-load") is none
-    }
+    and describes_weight(words, "max-load", pallet.max_load)
+    and describes_weight(words, "weight", pallet.weight)
 }
 
-// A board as it's written.
+spec fn describes_weight(words: [[u8]], key: [u8], weight: Grams?) -> Bool {
+  if weight is some(grams) { grams_of(words, key) == grams } else { value_of(words, key) is none }
+}
+
+// A board or a runner as it's written.
 pub spec data Slat { x: Int, y: Int, length: Int, width: Int }
 
 pub spec fn slat_of(area: Rectangle) -> Slat {
@@ -85,6 +86,11 @@ pub spec fn describes_slats(slats: [Slat], region: Region, pallet: Pallet) -> Bo
 
 pub spec fn describes_storage(words: [[u8]], storage: Storage) -> Bool {
   number_of(words, "humidity") == storage.humidity
+    and (if value_of(words, "pile") is none {
+      storage.pile == 1
+    } else {
+      number_of(words, "pile") == storage.pile
+    })
     and if value_of(words, "safety") is none {
       storage.safety == 1
     } else {
@@ -201,6 +207,7 @@ pub spec fn Listing.has_no_overlaps(self) -> Bool {
 pub spec data Reading {
   pallet: [[u8]]?,
   boards: [Slat],
+  runners: [Slat],
   storage: [[u8]]?,
   kinds: [Kind],
   patterns: [Listing],
@@ -229,6 +236,8 @@ pub spec fn Reading.with_line(self, line: [[u8]]) -> Reading? {
     Reading { ..self, pallet: words }
   } else if keyword == "board" and @pallet is not none {
     Reading { ..self, boards: @boards + [try described_slat(words)] }
+  } else if keyword == "runner" and @pallet is not none {
+    Reading { ..self, runners: @runners + [try described_slat(words)] }
   } else if keyword == "storage" and @storage is none {
     Reading { ..self, storage: words }
   } else if keyword == "carton" {
@@ -253,8 +262,15 @@ pub spec fn Reading.with_line(self, line: [[u8]]) -> Reading? {
 }
 
 pub spec fn reading_of(lines: [[u8]]) -> Reading? {
-  line = lines.last()
-    else return Reading { pallet: none, boards: [], storage: none, kinds: [], patterns: [] }
+  line = lines.last() else return Reading {
+    pallet: none,
+    boards: [],
+    runners: [],
+    storage: none,
+    kinds: [],
+    patterns: [],
+  }
+
   (try reading_of(lines[..lines.size - 1])).with_line(words_in(line))
 }
 

@@ -16,8 +16,9 @@ spec fn Draft.agrees_with(self, reading: Reading) -> Bool {
     reading.pallet is some(words)
       and wording.describes_pallet(words, pallet)
       and wording.describes_slats(reading.boards, pallet.boards, pallet)
+      and wording.describes_slats(reading.runners, pallet.runners, pallet)
   } else {
-    reading.pallet is none and reading.boards.size == 0
+    reading.pallet is none and reading.boards.size == 0 and reading.runners.size == 0
   })
     and (if @storage is some(storage) {
       reading.storage is some(words) and wording.describes_storage(words, storage)
