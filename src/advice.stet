@@ -1,4 +1,6 @@
 // Decides how many tiers of a pattern a pallet can safely hold, alone and in a pile.
+part proofs/advice
+
 import ./balance
 import ./layout { Pallet, Pattern }
 import ./loads { Load }
@@ -225,8 +227,24 @@ fn assess_pile(
 // Gives what's wrong with the smallest unsafe pile, or else the loads in the whole one.
 fn assess_piles(pallet: Pallet, storage: Storage, pattern: Pattern, tiers: Size) -> Assessment {
   require tiers > 0 and storage.pile > 1 and pallet.weight is not none
+  claim match result {
+    :safe(_) => result == assess_pile(pallet, storage, pattern, tiers, storage.pile)
+      and every pallets in 2..=storage.pile {
+        assess_pile(pallet, storage, pattern, tiers, pallets) is :safe(_)
+      }
+    :unsafe(:in_pile(size, _)) => 2 <= size <= storage.pile
+      and result == assess_pile(pallet, storage, pattern, tiers, size)
+      and every pallets in 2..size {
+        assess_pile(pallet, storage, pattern, tiers, pallets) is :safe(_)
+      }
+    :unsafe(_) => false
+  }
 
   for pallets in 2..storage.pile {
+    invariant every smaller in 2..pallets {
+      assess_pile(pallet, storage, pattern, tiers, smaller) is :safe(_)
+    }
+
     if assess_pile(pallet, storage, pattern, tiers, pallets) is :unsafe(obstacle) {
       return :unsafe(obstacle)
     }
@@ -273,6 +291,10 @@ pub fn advise(pallet: Pallet, storage: Storage, pattern: Pattern) -> Advice {
       and best.totals.height == height_of(pattern, best.tiers)
   }
 
+  claim if result is :stack(best) {
+    (best.pile is not none) == (best.tiers > 0 and storage.pile > 1)
+  }
+
   // A pile's totals are the sums over all that's in it, with the lowest pallet.
   claim if result is :stack(best) and best.tiers > 0 and storage.pile > 1 {
     spec blocks = stack.blocks_in(pallet, pattern, best.tiers, storage.pile)
@@ -302,8 +324,7 @@ pub fn advise(pallet: Pallet, storage: Storage, pattern: Pattern) -> Advice {
     }
   }
 
-  // What's wrong with one more tier is told of a single pallet, or else of the smallest unsafe
-  // pile.
+  // One more tier's obstacle is a single pallet's, or else the smallest unsafe pile's.
   claim if result is :stack(best) {
     if best.obstacle is :in_pile(size, _) {
       assess(pallet, storage, pattern, best.tiers + 1) is :safe(_)
@@ -339,12 +360,25 @@ pub fn advise(pallet: Pallet, storage: Storage, pattern: Pattern) -> Advice {
   }
 
   alone = tallest_alone(pallet, storage, pattern)
-  :stack(if storage.pile == 1 { alone } else { tallest_in_pile(pallet, storage, pattern, alone) })
+  if storage.pile == 1 { return :stack(alone) }
+  piled = tallest_in_pile(pallet, storage, pattern, alone)
+  proof pile_adds_up(pallet, pattern, piled.tiers, storage.pile)
+  :stack(piled)
 }
 
 // A pallet is built a tier at a time, so the search stops at the first stack that's unsafe, even if
 // a further tier would have steadied it. The height limit ends the search if nothing else does.
 fn tallest_alone(pallet: Pallet, storage: Storage, pattern: Pattern) -> Recommendation {
+  claim every tiers in 1..=result.tiers { assess(pallet, storage, pattern, tiers) is :safe(_) }
+  claim assess(pallet, storage, pattern, result.tiers + 1) == :unsafe(result.obstacle)
+  claim result.totals == add_up(pattern, result.tiers) and result.pile is none
+  claim if result.tiers == 0 {
+    result.loads.is_empty()
+  } else {
+    assess(pallet, storage, pattern, result.tiers) == :safe(result.loads)
+      and result.loads.map(load => load.block) == stack.blocks_in(pallet, pattern, result.tiers, 1)
+  }
+
   var tiers: Size = 0, safe_loads = List<Load>()
   loop {
     match take assess(pallet, storage, pattern, tiers + 1) {
@@ -367,6 +401,25 @@ fn tallest_in_pile(
   alone: Recommendation,
 ) -> Recommendation {
   require storage.pile > 1 and pallet.weight is not none
+  claim result.tiers <= alone.tiers and result.totals == add_up(pattern, result.tiers)
+  claim every tiers in result.tiers + 1..=alone.tiers {
+    assess_piles(pallet, storage, pattern, tiers) is :unsafe(_)
+  }
+
+  claim if result.tiers == alone.tiers {
+    result.obstacle == alone.obstacle
+  } else {
+    assess_piles(pallet, storage, pattern, result.tiers + 1) == :unsafe(result.obstacle)
+  }
+
+  claim if result.tiers == 0 {
+    result.loads.is_empty() and result.pile is none
+  } else {
+    assess_piles(pallet, storage, pattern, result.tiers) == :safe(result.loads)
+      and result.loads.map(load => load.block)
+        == stack.blocks_in(pallet, pattern, result.tiers, storage.pile)
+      and result.pile == add_up_pile(pallet, result.totals, storage.pile)
+  }
 
   var obstacle = alone.obstacle
   for tiers in reverse 1..alone.tiers + 1 {
@@ -380,7 +433,7 @@ fn tallest_in_pile(
     }
   }
 
-  Recommendation { tiers: 0, totals: Totals {}, loads: [], obstacle }
+  Recommendation { tiers: 0, totals: add_up(pattern, 0), loads: [], obstacle }
 }
 
 pub fn Advice.is_usable(self) -> Bool { self is :stack(best) and best.tiers > 0 }

@@ -46,7 +46,15 @@ pub fn Rectangle.intersection(self, other: Rectangle) -> Rectangle? {
 // Ground that may have gaps in it, such as a deck of boards.
 pub type Region { pub readonly parts: List<Rectangle> }
   // No two parts overlap, so no ground counts twice.
-  claim every i in 0..@parts.size, j in 0..i { not @parts[i].overlaps(@parts[j]) }
+  claim are_apart(@parts)
+
+spec fn are_apart(parts: [Rectangle]) -> Bool {
+  every i in 0..parts.size, j in 0..i { not parts[i].overlaps(parts[j]) }
+}
+
+spec fn is_covered(parts: [Rectangle], x: Int, y: Int) -> Bool {
+  any part in parts { part.covers(x, y) }
+}
 
 // Why a rectangle can't join a region.
 pub data Overlap { other: Rectangle }
@@ -59,9 +67,7 @@ pub fn Region.of(whole: Rectangle) -> Region {
   Region { parts: [whole] }
 }
 
-pub spec fn Region.covers(self, x: Int, y: Int) -> Bool {
-  any part in @parts { part.covers(x, y) }
-}
+pub spec fn Region.covers(self, x: Int, y: Int) -> Bool { is_covered(@parts, x, y) }
 
 pub fn Region.add(edit self, part: Rectangle) {
   claim fails == any other in old @parts { part.overlaps(other) }
@@ -77,8 +83,20 @@ pub fn Region.intersection(self, other: Region) -> Region {
   }
 
   var parts = List<Rectangle>()
-  for mine in @parts {
-    for theirs in other.parts {
+  for at, mine in @parts {
+    invariant are_apart(parts)
+    invariant every x: Int, y: Int {
+      is_covered(parts, x, y) == (is_covered(@parts[..at], x, y) and other.covers(x, y))
+    }
+
+    for done, theirs in other.parts {
+      invariant are_apart(parts)
+      invariant every x: Int, y: Int {
+        is_covered(parts, x, y)
+          == ((is_covered(@parts[..at], x, y) and other.covers(x, y))
+            or (mine.covers(x, y) and is_covered(other.parts[..done], x, y)))
+      }
+
       if mine.intersection(theirs) is some(both) { parts.push(both) }
     }
   }

@@ -1,5 +1,7 @@
 // A pattern built up to some number of tiers, on one pallet or on each in a pile: its blocks, and
 // the patches where they touch. The lowest pallet doesn't move, so it isn't a block.
+part proofs/stack
+
 import ./geometry { Rectangle, Region }
 import ./layout { Pallet, Pattern, Placement }
 import ./units { Grams, Pallets }
@@ -33,6 +35,9 @@ pub type Stack { tiers: Size, pub readonly blocks: List<Block>, pub readonly pat
 
 // The cartons in that many tiers of one pallet, from the bottom up and in the plan's order.
 pub spec fn cartons_in(pattern: Pattern, tiers: Size, pallet: Pallets) -> [Block] {
+  claim are_rising(result)
+  claim every block in result { block.pallet == pallet and 1 <= block.tier <= tiers }
+
   if tiers == 0 { return [] }
   cartons_in(pattern, Size(tiers - 1), pallet)
     + pattern.tiers[(tiers - 1) % pattern.tiers.size].placements.map(placement => Block {
@@ -44,6 +49,9 @@ pub spec fn cartons_in(pattern: Pattern, tiers: Size, pallet: Pallets) -> [Block
 
 // The cartons and upper pallets in a pile, from the bottom up.
 pub spec fn blocks_in(pallet: Pallet, pattern: Pattern, tiers: Size, pallets: Pallets) -> [Block] {
+  claim are_rising(result)
+  claim every block in result { block.pallet <= pallets and block.tier <= tiers }
+
   cartons = cartons_in(pattern, tiers, pallets)
   if pallets == 1 { return cartons }
   weight = pallet.weight else return []
@@ -126,39 +134,62 @@ pub fn Stack.new(pallet: Pallet, pattern: Pattern, tiers: Size, pallets: Pallets
   // A contact that was there twice would seem to press half as hard.
   claim are_in_order(result.patches)
 
-  var blocks = List<Block>()
-  for number in 1..pallets + 1 {
-    if number > 1 and pallet.weight is some(weight) {
-      blocks.push(Block { pallet: number, tier: 0, body: :pallet(pallet.outline(), weight) })
-    }
-
-    for level in 0..tiers {
-      for placement in pattern.tier_at(level).placements {
-        blocks.push(Block { pallet: number, tier: level + 1, body: :carton(placement) })
-      }
-    }
-  }
-
+  blocks = list_blocks(pallet, pattern, tiers, pallets)
   Stack { tiers, patches: find_patches(pallet, tiers, blocks), blocks }
 }
 
+fn list_blocks(pallet: Pallet, pattern: Pattern, tiers: Size, pallets: Pallets) -> List<Block> {
+  require pallets == 1 or pallet.weight is not none
+  claim result == blocks_in(pallet, pattern, tiers, pallets)
+
+  var blocks = list_cartons(pattern, tiers, 1)
+  for number in 2..pallets + 1 {
+    invariant blocks == blocks_in(pallet, pattern, tiers, Pallets(number - 1))
+
+    weight = pallet.weight else panic("a pallet that's piled has a weight")
+    blocks.push(Block { pallet: number, tier: 0, body: :pallet(pallet.outline(), weight) })
+    blocks.append(list_cartons(pattern, tiers, number))
+  }
+
+  blocks
+}
+
+fn list_cartons(pattern: Pattern, tiers: Size, pallet: Pallets) -> List<Block> {
+  claim result == cartons_in(pattern, tiers, pallet)
+
+  var blocks = List<Block>()
+  for level in 0..tiers {
+    invariant blocks == cartons_in(pattern, level, pallet)
+
+    placements = pattern.tier_at(level).placements
+    blocks.append(placements.map(it => Block { pallet, tier: level + 1, body: :carton(it) }))
+  }
+
+  blocks
+}
+
 fn find_patches(pallet: Pallet, tiers: Size, blocks: [Block]) -> List<Patch> {
+  proved require are_rising(blocks) and every block in blocks { block.tier <= tiers }
+  claim are_contacts(pallet, tiers, blocks, result)
+  claim are_in_order(result)
+
   (deck, underside) = (pallet.deck(), pallet.underside())
   tops = blocks.map(block => block.side(deck))
   var patches = List<Patch>()
   for upper, block in blocks {
+    invariant are_contacts_before(pallet, tiers, blocks, patches, upper, -1)
+    invariant are_in_order(patches) and are_before(patches, upper, -1)
+
     bottom = block.side(underside)
     if block.pallet == 1 and block.tier == 1 {
       add_patches(edit patches, upper, none, bottom.intersection(deck))
     }
 
-    first_below = if block.tier == 0 {
-      first_in(blocks, block.pallet - 1, tiers)
-    } else {
-      first_in(blocks, block.pallet, block.tier - 1)
-    }
+    (first, end) = block.layer_below(tiers, blocks)
+    for lower in first..end {
+      invariant are_contacts_before(pallet, tiers, blocks, patches, upper, lower)
+      invariant are_in_order(patches) and are_before(patches, upper, lower)
 
-    for lower in first_below..first_in(blocks, block.pallet, block.tier) {
       add_patches(edit patches, upper, lower, bottom.intersection(tops[lower]))
     }
   }
@@ -168,16 +199,46 @@ fn find_patches(pallet: Pallet, tiers: Size, blocks: [Block]) -> List<Patch> {
 
 // The block's top or bottom, where `slats` is that side of a pallet.
 fn Block.side(self, slats: Region) -> Region {
+  claim every x: Int, y: Int { result.covers(x, y) == @is_solid_at(slats, x, y) }
+
   if @body is :carton(placement) { Region.of(placement.footprint()) } else { slats }
+}
+
+// Where the blocks that this one may rest on start and end.
+fn Block.layer_below(self, tiers: Size, blocks: [Block]) -> (Size, Size) {
+  proved require are_rising(blocks) and every block in blocks { block.tier <= tiers }
+  claim result.0 <= result.1 <= blocks.size
+  claim every at, block in blocks {
+    block.is_just_below(self, tiers) == (result.0 <= at < result.1)
+  }
+
+  (pallet, tier) = if @tier == 0 { (@pallet - 1, tiers) } else { (@pallet, @tier - 1) }
+  (first_in(blocks, pallet, tier), first_in(blocks, @pallet, @tier))
 }
 
 // The position of the first block that's in that tier of that pallet, or above it.
 fn first_in(blocks: [Block], pallet: Int, tier: Int) -> Size {
-  blocks.partition_point(it => it.pallet < pallet or (it.pallet == pallet and it.tier < tier))
+  proved require are_rising(blocks)
+  claim result <= blocks.size
+  claim every at, block in blocks { block.is_lower_than(pallet, tier) == (at < result) }
+
+  blocks.partition_point(block => block.is_lower_than(pallet, tier))
+}
+
+fn Block.is_lower_than(self, pallet: Int, tier: Int) -> Bool {
+  @pallet < pallet or (@pallet == pallet and @tier < tier)
 }
 
 fn add_patches(edit patches: List<Patch>, upper: Size, lower: Size?, contact: Region) {
-  for area in contact.parts { patches.push(Patch { upper, lower, area }) }
+  proved require are_in_order(patches) and are_before(patches, upper, position_of(lower))
+  claim are_in_order(patches) and are_before(patches, upper, position_of(lower) + 1)
+  claim every above: Size, below: Size?, x: Int, y: Int {
+    has_patch(patches, above, below, x, y)
+      == (has_patch(old patches, above, below, x, y)
+        or (above == upper and below == lower and contact.covers(x, y)))
+  }
+
+  patches.append(contact.parts.map(area => Patch { upper, lower, area }))
 }
 
 // How high a block is in the whole pile, where each upper pallet counts as a tier.
