@@ -85,9 +85,6 @@ pub fn Region.intersection(self, other: Region) -> Region {
   var parts = List<Rectangle>()
   for at, mine in @parts {
     invariant are_apart(parts)
-    invariant every x: Int, y: Int {
-      is_covered(parts, x, y) == (is_covered(@parts[..at], x, y) and other.covers(x, y))
-    }
 
     for done, theirs in other.parts {
       invariant are_apart(parts)

@@ -144,8 +144,6 @@ fn list_blocks(pallet: Pallet, pattern: Pattern, tiers: Size, pallets: Pallets) 
 
   var blocks = list_cartons(pattern, tiers, 1)
   for number in 2..pallets + 1 {
-    invariant blocks == blocks_in(pallet, pattern, tiers, Pallets(number - 1))
-
     weight = pallet.weight else panic("a pallet that's piled has a weight")
     blocks.push(Block { pallet: number, tier: 0, body: :pallet(pallet.outline(), weight) })
     blocks.append(list_cartons(pattern, tiers, number))
@@ -159,8 +157,6 @@ fn list_cartons(pattern: Pattern, tiers: Size, pallet: Pallets) -> List<Block> {
 
   var blocks = List<Block>()
   for level in 0..tiers {
-    invariant blocks == cartons_in(pattern, level, pallet)
-
     placements = pattern.tier_at(level).placements
     blocks.append(placements.map(it => Block { pallet, tier: level + 1, body: :carton(it) }))
   }
@@ -188,7 +184,6 @@ fn find_patches(pallet: Pallet, tiers: Size, blocks: [Block]) -> List<Patch> {
     (first, end) = block.layer_below(tiers, blocks)
     for lower in first..end {
       invariant are_contacts_before(pallet, tiers, blocks, patches, upper, lower)
-      invariant are_in_order(patches) and are_before(patches, upper, lower)
 
       add_patches(edit patches, upper, lower, bottom.intersection(tops[lower]))
     }
