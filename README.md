@@ -1,7 +1,8 @@
 # Book pallet load paths
 
 Works out how weight passes down through a pallet of book cartons. For each tier pattern it reports
-the tallest safe stack in damp storage, the books that it holds, and its most loaded cartons.
+the tallest safe stack in damp storage, the books that it holds, and its most loaded cartons. The
+pallet may be slatted, and stored in a pile of up to four.
 
 ## Running it
 
@@ -21,6 +22,18 @@ Part of the report, with `--top 2`:
       most loaded           tier  carries kg  effective kg  allowed kg  used
       novels at (-40, 0)       1        58.0          85.9        95.2   91%
       novels at (-40, 300)     1        58.0          85.9        95.2   91%
+
+For a pile, such as the one in examples/piled.plan, the heading and totals are still one pallet's, but
+the tables show the whole pile. Pallet 1 is the lowest, and each numbers its tiers from 1. In the load
+paths, an upper pallet is "the pallet", in tier 0.
+
+    Pattern column: 3 tiers, 960 books
+      30 cartons, 660 mm high, 435 kg.
+      A pile of 2 holds 1,920 books and weighs 920 kg.
+      Tier 4 would crush novels at (0, 300) in tier 4 of pallet 1, in a pile of 2: 309.613 kg effective, 242.666 kg allowed.
+
+      most loaded         pallet  tier  carries kg  effective kg  allowed kg  used
+      novels at (0, 300)       1     3        54.3         216.7       242.7   90%
 
 It exits with 0 if every pattern gives a stack, 1 if a pattern fails, 2 if the plan or the command
 line is refused, and 3 if the report couldn't be written. If the reader of a pipe goes away, as `head`
@@ -42,8 +55,10 @@ Names are one word, `#` starts a comment, and indenting is optional.
 
 | Line | Meaning |
 |-|-|
-| `pallet` | The deck's size, with x along its length. The limits count the cartons alone. `max-load` is optional. |
-| `storage` | The highest relative humidity, in percent. Strengths are also divided by `safety`, which is 1 if it's left out. Use it to allow for long storage and handling. |
+| `pallet` | The deck's size, with x along its length. The limits count one pallet's cartons alone. `max-load` is optional. `weight` is the empty pallet's, and is needed for a pile above 1. |
+| `board` | A board of the deck, as in `board x=0 y=160 length=1200 width=100`, anywhere after the `pallet` line. Its length runs along x. Boards must lie within the pallet, and may touch but not overlap. With none, the deck is solid. |
+| `runner` | A board of the underside, with the same values and rules. With none, the underside is solid. |
+| `storage` | The highest relative humidity, in percent. Strengths are also divided by `safety`, which is 1 if it's left out. Use it to allow for long storage and handling. `pile` is how many identically loaded pallets stand squarely on each other, from 1 (if it's left out) to 4. |
 | `carton` | One kind of full carton. `strength` is the evenly spread load that it can bear on top when dry. |
 | `pattern` | Starts a pattern. Its tiers are listed from the bottom up, and repeat in a taller stack. |
 | `tier` | Starts a tier. Its cartons must be of one height, and may touch but not overlap. |
@@ -51,8 +66,12 @@ Names are one word, `#` starts a comment, and indenting is optional.
 
 ## How it decides
 
-Each carton is a rigid block that can sink and tilt. Wherever it overlaps the deck or a carton below,
+Each carton is a rigid block that can sink and tilt. Wherever it overlaps a board or a carton below,
 there's a bed of springs that push but never pull. The whole stack is solved at once.
+
+In a pile, each upper pallet is a rigid block too, with its weight at its center, and never crushes. Its
+runners rest on the top tier below, on the same springs, and the pile tips if its center isn't strictly
+inside those supports. The lowest pallet doesn't move, and the whole pile is solved at once.
 
 A carton's **effective load** is the evenly spread load that would press as hard as its real load does
 at the worst point of its top or bottom. The pressure on its bottom is split in proportion between that
@@ -66,34 +85,51 @@ factor.
 | Strength kept, % | 100 | 96 | 91 | 86 | 81 | 75 | 68 | 60 | 48 | 29 | 15 |
 
 Tiers are added until the next would crush a carton, tip some over, or pass a limit of the pallet's.
-This is a model of a pallet at rest, and hasn't been compared with crush tests. NOTES.md has its open
-questions.
+For a pile, the advice is the most tiers that can be built in that way, and that are also safe in every
+pile of finished pallets from 2 up to `pile`.
+
+This is a model of a pallet at rest, and hasn't been compared with crush tests. Take care:
+- **An off-center load may be understated,** because of how the pressure under a carton is split. A 20 kg
+  carton, 400 mm long, that overhangs by 100 mm, with 10 kg on it 60 mm further out, has an effective load
+  of 33 kg. Counting all the pressure that the load adds would give 47 kg.
+- **The moments between finished tiers aren't checked.** If one carton balances another, the stack can
+  tip or crush when just one of them is on, while a tier is built or picked.
+- **Fewer tiers aren't always safer in a pile.** With another tier on top, the runners may miss the
+  cartons. Only piles with just the recommended tiers on every pallet are known to be safe.
 
 A usual pallet takes well under a second. Time and memory grow steeply with the cartons in a tier:
-40 tiers of 48 take about 2 seconds, and 30 tiers of 130 about 15.
+40 tiers of 48 take about 2 seconds, and 30 tiers of 130 about 15. A pile of 4 with 40 tiers of 48
+takes 10 to 35 seconds.
 
 ## What's proved, checked and tested
 
 **Proved,** for every run that gets an answer:
-- A plan that's accepted has the pallet and storage that its lines give, and each tier has just the
-  cartons that its `place` lines lay, with their sizes, weights, strengths and books, turned or not.
-- A plan whose lines put two cartons of a tier on the same ground is refused. A refused plan gets no
-  report, and exits with 2.
+- A plan that's accepted has the pallet, boards, runners, storage and pile that its lines give, and each
+  tier has just the cartons that its `place` lines lay, with their sizes, weights, strengths and books,
+  turned or not. Its boards and runners lie within the pallet.
+- A plan whose lines put two boards, two runners or two cartons of a tier on the same ground is refused.
+  A refused plan gets no report, and exits with 2.
 - A pattern fails as unsupported exactly when a carton's center isn't strictly inside its supports, in a
   listed tier or in a repeat that fits under the height limit. The carton that's named is one of those,
   in the lowest such tier.
 - Each pattern gets a heading, which says that it fails or gives its recommended tiers and the exact sum
   of the books in them. After a whole report, the exit code is 0 if no pattern fails, and otherwise 1.
   If writing the report fails, other than by a closed pipe, it's 3.
+- A pile's stated books are the exact sum over all of its cartons.
 - The recommended tiers keep to the pallet's height and load limits.
-- The stack that's solved has just the pattern's cartons. They touch wherever they overlap the deck or
-  the tier just below, and nowhere else, and no contact counts twice.
-- In the recommended stack and every shorter one, each carton has an effective load worked out, and none
-  is above its allowed load. An effective load allows for the highest pressure that was worked out
-  anywhere on the carton's lid.
-- One more tier is only turned down if it passes a limit, if an effective load in it is above the allowed
-  load, or if the solver says that it tips or can't be worked out. It only can't be worked out after 200
-  steps, when the equations give no next step, or when a load is too large to count.
+- The stack that's solved has just the pattern's cartons on each pallet, and the upper pallets. They touch
+  wherever they overlap what's just below, except in a gap between boards or runners. They touch nowhere
+  else, and no contact counts twice.
+- In the recommended stack and every shorter one on a single pallet, and in the recommended pile and every
+  smaller one, each carton has an effective load worked out, and none is above its allowed load. An
+  effective load allows for the highest pressure that was worked out anywhere on the carton's lid.
+- In a recommended pile, each upper pallet's center is strictly inside its supports.
+- Every taller stack is turned down, on the way up or in one of the piles. The reason that's found for one
+  more tier is a single pallet's if there is one, and otherwise the smallest unsafe pile's.
+- A stack or a pile is only turned down if it passes a limit, if an effective load in it is above the
+  allowed load, if an upper pallet's center isn't inside its supports, or if the solver says that it tips
+  or can't be worked out. It only can't be worked out after 200 steps, when the equations give no next
+  step, or when a load is too large to count.
 - The carton that's said to tip is one that the solver's verdict turns on: the stack tips with all the
   cartons before it held still, and not if that one is held too.
 - The allowed load is exactly what the table above and the safety factor give, rounded down to a gram.
@@ -101,20 +137,20 @@ A usual pallet takes well under a second. Time and memory grow steeply with the 
 
 **Checked on every run,** in floating point. It's proved that these checks are made, but only tested that
 they're right:
-- Loads are only used once the forces and moments on every carton cancel, to a billionth of the weight
-  that it passes down.
+- Loads are only used once the forces and moments on every carton and upper pallet cancel, to a billionth
+  of the weight that it passes down.
 - A stack is only said to tip once a way for it to fall has been found.
 
 **Only tested:**
 - That the solver finds the balance when there is one. So "the tallest safe stack" is proved only given
-  the solver's verdicts. On random stacks, those are compared with statics alone: a stack that's said to
-  stand or to tip does, and one with no verdict couldn't stand on contacts 0.5 mm smaller all round.
+  the solver's verdicts. On random stacks and piles, those are compared with statics alone: one that's
+  said to stand or to tip does, and one with no verdict couldn't stand on contacts 0.5 mm smaller all round.
   The one known exception is a gram beside 100 tonnes on a square millimeter, which can get no verdict.
 - The pressures and loads themselves, including the part of the effective load that comes from a
   carton's bottom: against cases solved by hand, against the laws of rigid blocks and the definition
-  above on random stacks, and for lost weight and supports that pull.
+  above on random stacks and piles, and for lost weight and supports that pull.
 - Which cartons are listed as most loaded, and which one is said to crush.
 - How cartons are held still, and so that the one said to tip really falls.
-- That a plan with no mistake is accepted, that mistakes such as a misspelled word are refused, and the
-  messages for them.
-- All that's printed apart from each pattern's heading.
+- That a plan with no mistake is accepted, that mistakes such as a misspelled word or a pile with no
+  pallet weight are refused, and the messages for them.
+- All that's printed apart from each pattern's heading, and a pile's size and books.
