@@ -105,14 +105,20 @@ pub fn Pallet.outline(self) -> Rectangle {
   Rectangle.at(0, 0, @length, @width)
 }
 
-// What the bottom tier can rest on.
-pub fn Pallet.deck(self) -> Region { @slats_or_solid(@boards) }
+// What the bottom tier can rest on. With no boards, it's solid.
+pub fn Pallet.deck(self) -> Region {
+  claim result.parts == if @boards.parts.is_empty() { [@outline()] } else { @boards.parts }
 
-// What the pallet stands on another with.
-pub fn Pallet.underside(self) -> Region { @slats_or_solid(@runners) }
+  @slats_or_solid(@boards)
+}
+
+// What the pallet stands on another with. With no runners, it's solid.
+pub fn Pallet.underside(self) -> Region {
+  claim result.parts == if @runners.parts.is_empty() { [@outline()] } else { @runners.parts }
+
+  @slats_or_solid(@runners)
+}
 
 fn Pallet.slats_or_solid(self, slats: Region) -> Region {
-  claim result.parts == if slats.parts.is_empty() { [@outline()] } else { slats.parts }
-
   if slats.parts.is_empty() { Region.of(@outline()) } else { slats }
 }

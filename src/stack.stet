@@ -13,6 +13,10 @@ pub type Body = carton(Placement) | pallet(Rectangle, Grams)
 pub data Block { pallet: Pallets, tier: Size, body: Body }
 
 pub fn Block.footprint(self) -> Rectangle {
+  claim if @body is :carton(placement) {
+    every x: Int, y: Int { result.covers(x, y) == placement.occupies(x, y) }
+  }
+
   match @body {
     :carton(placement) => placement.footprint()
     :pallet(outline, _) => outline
