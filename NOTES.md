@@ -1,9 +1,9 @@
 # Notes
 
 ## Open questions
-- **Should the report say when fewer tiers would be unsafe in a pile?** The advice is for exactly the
-  recommended tiers. With a tier less, the runners may miss the cartons and the pile tip. The report
-  doesn't say so, and only README.md warns of it.
+- **Should the report say when an order's last pallet has extra cartons for safety?** The ticket asks for
+  just enough cartons, but a partly filled tier can tip or crush a stack that the whole tier balances.
+  Rule 3 comes first, so more cartons are then sent. The two lines count them, and don't say why.
 
 ## Rules that must always hold
 1. Cartons that overlap within a tier are refused.
@@ -19,6 +19,8 @@
    allowed load.
 9. No weight passes through a gap between boards or runners, and none is lost between pallets.
 10. A pile's stated books are the exact sum over its cartons.
+11. An order's pallets never hold fewer books than were ordered.
+12. The books that an order's pallets are said to hold are the exact sum over their cartons.
 
 ## Other rules
 - A carton's center of weight is its geometric center.
@@ -52,3 +54,9 @@
   allowed no load at all comes before any other.
 - The carton that's said to tip is one that goes over even if all the cartons before it, from the bottom
   up and in the plan's order, are held still. If several would, it's the last of them.
+- An order takes the fewest pallets that hold it, and all but the last have the recommended tiers. It
+  can't be filled if those hold no books. A pattern that fails gets no line about it.
+- The last pallet has the fewest cartons, laid in the plan's order, that finish the order and are safe on
+  a single pallet, whatever `pile` says. So if just enough would crush, tip or be too near to tipping, it
+  gets more of the same tier.
+- Cartons with no books are laid in their turn on the last pallet, and left off once it's finished.
