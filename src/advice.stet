@@ -48,12 +48,12 @@ pub spec fn books_of(block: Block) -> Int {
   if block.body is :carton(placement) { placement.carton.books } else { 0 }
 }
 
-spec fn weight_of(pattern: Pattern, tiers: Int) -> Int {
+pub spec fn weight_of(pattern: Pattern, tiers: Int) -> Int {
   range_list(0, tiers)
     .sum(level => pattern.tiers[level % pattern.tiers.size].placements.sum(it => it.carton.weight))
 }
 
-spec fn height_of(pattern: Pattern, tiers: Int) -> Int {
+pub spec fn height_of(pattern: Pattern, tiers: Int) -> Int {
   range_list(0, tiers)
     .sum(level => pattern.tiers[level % pattern.tiers.size].placements[0].carton.height)
 }
@@ -63,7 +63,7 @@ spec fn needs_support(pallet: Pallet, pattern: Pattern, level: Int) -> Bool {
   level < pattern.tiers.size or height_of(pattern, level + 1) <= pallet.max_height
 }
 
-fn add_up(pattern: Pattern, tiers: Size) -> Totals {
+pub fn add_up(pattern: Pattern, tiers: Size) -> Totals {
   claim result.cartons == stack.cartons_in(pattern, tiers, 1).size
   claim result.books == books_in(pattern, tiers)
   claim result.weight == weight_of(pattern, tiers)

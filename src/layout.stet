@@ -86,6 +86,16 @@ pub data Pattern { name: Text, tiers: List<Tier> } where tiers.size > 0
 // The tier at a level of the stack, where level 0 is on the pallet.
 pub fn Pattern.tier_at(self, level: Size) -> read Tier { @tiers[level % @tiers.size] }
 
+// A pattern for a stack of that many tiers, with just the first `on_top` cartons of the highest.
+pub fn Pattern.cut_short(self, tiers: Size, on_top: Size) -> Pattern {
+  require tiers > 0 and 1 <= on_top <= @tier_at(tiers - 1).placements.size
+
+  top = @tier_at(tiers - 1)
+  if on_top == top.placements.size { return self }
+  below = List.filled_by(tiers - 1, level => copy @tier_at(Size(level)))
+  Pattern { name: @name, tiers: below + [Tier { placements: top.placements[..on_top] }] }
+}
+
 // The limits are on the cartons alone, without the pallet's own height and weight.
 pub data Pallet {
   length: Length,

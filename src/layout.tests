@@ -25,3 +25,11 @@ test "a pattern's tiers repeat" {
   expect [0, 1, 2, 3, 4].map(level => pattern.tier_at(Size(level)).placements[0].x)
     == [0, 10, 0, 10, 0]
 }
+
+test "cutting a stack short leaves its lower tiers whole, even where they're the same tier" {
+  (pair, single) = ([place(400, 0), place(0, 0)].list(), [place(200, 0)].list())
+  pattern = pattern_of([pair, single])
+  expect pattern.cut_short(1, 1) == pattern_of([[place(400, 0)]])
+  expect pattern.cut_short(3, 1) == pattern_of([pair, single, [place(400, 0)]])
+  expect pattern.cut_short(3, 2) == pattern
+}
