@@ -20,7 +20,7 @@ pub type Obstacle =
 
 pub type PileFault = crushes(Load) | tips | unsettled
 
-type Assessment = safe(List<Load>) | unsafe(Obstacle)
+pub type Assessment = safe(List<Load>) | unsafe(Obstacle)
 
 pub data Totals { cartons: Int = 0, books: Int = 0, height: Int = 0, weight: Int = 0 }
 
@@ -123,7 +123,7 @@ spec fn is_within_limits(pallet: Pallet, pattern: Pattern, tiers: Int) -> Bool {
     and if pallet.max_load is some(limit) { weight_of(pattern, tiers) <= limit }
 }
 
-fn assess(pallet: Pallet, storage: Storage, pattern: Pattern, tiers: Size) -> Assessment {
+pub fn assess(pallet: Pallet, storage: Storage, pattern: Pattern, tiers: Size) -> Assessment {
   claim (result is not :unsafe(:too_tall(_) | :too_heavy(_)))
     == is_within_limits(pallet, pattern, tiers)
   claim if result is :safe(found) {
