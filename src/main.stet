@@ -5,6 +5,7 @@ import io
 import printf
 import system
 import ./advice
+import ./order { Order }
 import ./plan { Plan, Refusal }
 import ./report
 import ./stack
@@ -14,9 +15,10 @@ claim never uses Stdout except [print_report, cli.read, cli.report]
 
 // Finds the tallest safe stack and the most loaded cartons for each pattern in a plan.
 data Options {
-  file: cli.FileOrDash,  // the plan, or - for standard input
-  top: Count = 5,        // how many of the most loaded cartons to list
-  paths: Bool,           // also list the weight that each carton passes to each one below it
+  file: cli.FileOrDash,    // the plan, or - for standard input
+  top: Count = 5,          // how many of the most loaded cartons to list
+  paths: Bool,             // also list the weight that each carton passes to each one below it
+  order: order.Quantity?,  // also say how many pallets this many books take, and what's on the last
 }
 
 type Count = Int where it >= 1
@@ -78,8 +80,14 @@ fn print_report(given: Plan, options: Options) -> Bool {
   for pattern in given.patterns {
     found = advice.advise(given.pallet, given.storage, pattern)
     if not found.is_usable() { is_all_usable = false }
+    ordered = if options.order is some(books) and found is :stack(best) {
+      Order { books, shipment: order.fill(given.pallet, given.storage, pattern, best.tiers, books) }
+    } else {
+      none
+    }
+
     print_lines([""])
-    print_lines(report.verdict(pattern, found, given.storage, options.top))
+    print_lines(report.verdict(pattern, found, given.storage, options.top, ordered))
     if options.paths and found is :stack(best) and best.tiers > 0 {
       print_lines(report.load_paths(best.loads, given.storage))
     }

@@ -11,6 +11,9 @@ pub data LastPallet { tiers: Size, on_top: Size, totals: Totals }
 // `pallets` and `books` count the last pallet too.
 pub data Shipment { pallets: Int, books: Int, last: LastPallet }
 
+// An order that can't be filled has no shipment.
+pub data Order { books: Quantity, shipment: Shipment? }
+
 // `tiers` is what's recommended for the pattern. Returns none if they hold no books.
 pub fn fill(
   pallet: Pallet,

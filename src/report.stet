@@ -3,6 +3,7 @@ import unicode
 import ./advice { Advice, Recommendation }
 import ./layout { Pallet, Pattern }
 import ./loads { Load }
+import ./order { Order }
 import ./stack { Block }
 import ./storage { Storage, permille_kept }
 import ./support { Unsupported }
@@ -48,7 +49,13 @@ pub spec fn is_pile_line(line: Str, pallets: Int, blocks: [Block]) -> Bool {
 }
 
 // `listed` is how many of the most loaded cartons to show.
-pub fn verdict(pattern: Pattern, found: Advice, storage: Storage, listed: Int) -> List<Text> {
+pub fn verdict(
+  pattern: Pattern,
+  found: Advice,
+  storage: Storage,
+  listed: Int,
+  ordered: Order? = none,
+) -> List<Text> {
   proved require if found is :stack(best) {
     best.totals.books == advice.books_in(pattern, best.tiers)
   }
@@ -71,7 +78,9 @@ pub fn verdict(pattern: Pattern, found: Advice, storage: Storage, listed: Int) -
       "Pattern {pattern.name}: FAILS",
       "  {why_no_more(best, storage)}",
     ]
-    :stack(best) => summary(pattern, best, storage) + most_loaded(best.loads, storage, listed)
+    :stack(best) => summary(pattern, best, storage)
+      + order_lines(ordered)
+      + most_loaded(best.loads, storage, listed)
   }
 }
 
@@ -114,6 +123,20 @@ fn why_no_more(best: Recommendation, storage: Storage) -> Text {
   }
 
   "Tier {best.tiers + 1} would {harm}."
+}
+
+fn order_lines(ordered: Order?) -> List<Text> {
+  asked = ordered else return []
+  subject = "An order of {asked.books.with_noun("book", "books")}"
+  shipment = asked.shipment else return ["  {subject} can't be filled."]
+  pallets = shipment.pallets.with_noun("pallet", "pallets")
+  totals = shipment.last.totals
+  cartons = totals.cartons.with_noun("carton", "cartons")
+  tiers = shipment.last.tiers.with_noun("tier", "tiers")
+  [
+    "  {subject} takes {pallets}, holding {shipment.books.with_noun("book", "books")}.",
+    "  The last has {cartons} in {tiers}: {totals.books.with_noun("book", "books")}, {totals.height} mm high, {exact_kg(totals.weight)}.",
+  ]
 }
 
 fn overload(load: Load, storage: Storage) -> Text {
