@@ -305,11 +305,14 @@ pub fn advise(pallet: Pallet, storage: Storage, pattern: Pattern) -> Advice {
   }
 
   // It's safe all the way up, and in each pile that's left as its pallets are lifted off.
+  claim if result is :stack(best) {
+    every tiers in 1..=best.tiers { assess(pallet, storage, pattern, tiers) is :safe(_) }
+  }
+
   claim if result is :stack(best) and best.tiers > 0 {
-    (every tiers in 1..=best.tiers { assess(pallet, storage, pattern, tiers) is :safe(_) })
-      and every pallets in 2..=storage.pile {
-        assess_pile(pallet, storage, pattern, best.tiers, pallets) is :safe(_)
-      }
+    every pallets in 2..=storage.pile {
+      assess_pile(pallet, storage, pattern, best.tiers, pallets) is :safe(_)
+    }
   }
 
   // Any taller stack can't be built on a single pallet, or is unsafe in one of the piles.

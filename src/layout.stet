@@ -89,6 +89,9 @@ pub fn Pattern.tier_at(self, level: Size) -> read Tier { @tiers[level % @tiers.s
 // A pattern for a stack of that many tiers, with just the first `on_top` cartons of the highest.
 pub fn Pattern.cut_short(self, tiers: Size, on_top: Size) -> Pattern {
   require tiers > 0 and 1 <= on_top <= @tier_at(tiers - 1).placements.size
+  claim every level in 0..tiers - 1 { result.tier_at(Size(level)) == @tier_at(Size(level)) }
+  claim result.tier_at(tiers - 1).placements == @tier_at(tiers - 1).placements[..on_top]
+  claim if on_top == @tier_at(tiers - 1).placements.size { result == self }
 
   top = @tier_at(tiers - 1)
   if on_top == top.placements.size { return self }

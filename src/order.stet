@@ -1,6 +1,9 @@
 // Works out the pallets that an order of books takes, and what goes on the last.
-import ./advice { Totals }
+part proofs/order
+
+import ./advice { Totals, books_of }
 import ./layout { Pallet, Pattern }
+import ./stack
 import ./storage { Storage }
 
 pub type Quantity = Int where 1 <= it <= 100_000_000
@@ -14,6 +17,12 @@ pub data Shipment { pallets: Int, books: Int, last: LastPallet }
 // An order that can't be filled has no shipment.
 pub data Order { books: Quantity, shipment: Shipment? }
 
+// The books in a stack of that many tiers, with just the first `on_top` cartons of the highest.
+spec fn books_up_to(pattern: Pattern, tiers: Int, on_top: Int) -> Int {
+  top = pattern.tiers[(tiers - 1).floor_mod(pattern.tiers.size)].placements
+  advice.books_in(pattern, tiers - 1) + top[..on_top.clamp(0, top.size)].sum(it => it.carton.books)
+}
+
 // `tiers` is what's recommended for the pattern. Returns none if they hold no books.
 pub fn fill(
   pallet: Pallet,
@@ -22,17 +31,90 @@ pub fn fill(
   tiers: Size,
   ordered: Quantity,
 ) -> Shipment? {
+  proved require every count in 1..=tiers {
+    advice.assess(pallet, storage, pattern, count) is :safe(_)
+  }
+
+  spec full = stack.cartons_in(pattern, tiers, 1)
+  claim (result is none) == (full.sum(books_of) == 0)
+
+  // Nobody gets fewer books than they ordered, and a pallet less couldn't hold them.
+  claim if result is some(sent) {
+    sent.pallets >= 1 and (sent.pallets - 1) * full.sum(books_of) < ordered <= sent.books
+  }
+
+  // The last pallet has a full one's first cartons, and every figure is the sum over its cartons.
+  claim if result is some(sent) {
+    spec totals = sent.last.totals
+    1 <= totals.cartons <= full.size
+      and sent.books == (sent.pallets - 1) * full.sum(books_of) + totals.books
+      and totals.books == full[..totals.cartons].sum(books_of)
+      and totals.weight == full[..totals.cartons].sum(block => block.weight())
+      and sent.last.tiers == full[totals.cartons - 1].tier
+      and totals.height == advice.height_of(pattern, sent.last.tiers)
+  }
+
+  // Just those cartons were found to be safe on a single pallet, and so was each tier below.
+  claim if result is some(sent) {
+    spec last = sent.last
+    1 <= last.tiers <= tiers
+      and 1 <= last.on_top <= pattern.tier_at(last.tiers - 1).placements.size
+      and stack.cartons_in(pattern.cut_short(last.tiers, last.on_top), last.tiers, 1)
+        == full[..last.totals.cartons]
+      and advice.assess(pallet, storage, pattern.cut_short(last.tiers, last.on_top), last.tiers)
+        is :safe(_)
+  }
+
+  // With any fewer, the order would be short or the last pallet unsafe.
+  claim if result is some(sent) {
+    spec rest = ordered - (sent.pallets - 1) * full.sum(books_of)
+    advice.books_in(pattern, sent.last.tiers - 1) < rest and every fewer in 1..sent.last.on_top {
+      books_up_to(pattern, sent.last.tiers, fewer) < rest
+        or advice.assess(
+          pallet,
+          storage,
+          pattern.cut_short(sent.last.tiers, fewer),
+          sent.last.tiers,
+        ) is :unsafe(_)
+    }
+  }
+
+  proof advice.cartons_add_up(pattern, tiers, 1)
   on_each = advice.add_up(pattern, tiers).books
   if on_each == 0 { return none }
 
   full_pallets = (ordered - 1) / on_each
   last = last_pallet(pallet, storage, pattern, ordered - full_pallets * on_each)
+  proof whole_tiers_add_up(pattern, tiers, last.tiers - 1)
+  proof is_cut_from(
+    pattern,
+    pattern.cut_short(last.tiers, last.on_top),
+    tiers,
+    last.tiers,
+    last.on_top,
+  )
+  proof advice.cartons_add_up(pattern.cut_short(last.tiers, last.on_top), last.tiers, 1)
   Shipment { pallets: full_pallets + 1, books: full_pallets * on_each + last.totals.books, last }
 }
 
 // A partly filled tier can tip or crush a stack that the whole tier balances, so cartons are added
 // until it's safe. A whole tier is known to be, since the recommended stack is safe on the way up.
 fn last_pallet(pallet: Pallet, storage: Storage, pattern: Pattern, books: Int) -> LastPallet {
+  require books > 0
+  claim result.tiers > 0 and 1 <= result.on_top <= pattern.tier_at(result.tiers - 1).placements.size
+  claim advice.books_in(pattern, result.tiers - 1)
+    < books
+    <= books_up_to(pattern, result.tiers, result.on_top)
+  claim result.totals == advice.add_up(pattern.cut_short(result.tiers, result.on_top), result.tiers)
+  claim result.on_top == pattern.tier_at(result.tiers - 1).placements.size
+    or advice.assess(pallet, storage, pattern.cut_short(result.tiers, result.on_top), result.tiers)
+      is :safe(_)
+  claim every fewer in 1..result.on_top {
+    books_up_to(pattern, result.tiers, fewer) < books
+      or advice.assess(pallet, storage, pattern.cut_short(result.tiers, fewer), result.tiers)
+        is :unsafe(_)
+  }
+
   (tiers, needed) = just_enough(pattern, books)
   var on_top = needed
   while on_top < pattern.tier_at(tiers - 1).placements.size
@@ -45,6 +127,12 @@ fn last_pallet(pallet: Pallet, storage: Storage, pattern: Pattern, books: Int) -
 
 // The fewest tiers that hold that many books, and the fewest cartons in the highest.
 fn just_enough(pattern: Pattern, books: Int) -> (Size, Size) {
+  require books > 0
+  claim result.0 > 0 and 1 <= result.1 <= pattern.tier_at(result.0 - 1).placements.size
+  claim books_up_to(pattern, result.0, result.1 - 1)
+    < books
+    <= books_up_to(pattern, result.0, result.1)
+
   var level: Size = 0, held = 0
   loop {
     for at, placement in pattern.tier_at(level).placements {

@@ -1,7 +1,7 @@
 // Relates the sums over a pile's blocks to the totals of one pallet.
 part of advice
 
-proof fn cartons_add_up(pattern: Pattern, tiers: Size, number: Pallets) {
+pub proof fn cartons_add_up(pattern: Pattern, tiers: Size, number: Pallets) {
   claim stack.cartons_in(pattern, tiers, number).sum(books_of) == books_in(pattern, tiers)
   claim stack.cartons_in(pattern, tiers, number).sum(block => block.weight())
     == weight_of(pattern, tiers)

@@ -1,0 +1,45 @@
+// Relates a stack that's cut short to the whole one.
+part of order
+
+proof fn whole_tiers_add_up(pattern: Pattern, tiers: Size, other: Size) {
+  claim if other >= tiers {
+    advice.books_in(pattern, other) >= advice.books_in(pattern, tiers)
+  }
+
+  if other > tiers { whole_tiers_add_up(pattern, tiers, Size(other - 1)) }
+}
+
+proof fn fewer_tiers_come_first(pattern: Pattern, tiers: Size, fewer: Size) {
+  require fewer <= tiers
+  claim stack.cartons_in(pattern, fewer, 1).size <= stack.cartons_in(pattern, tiers, 1).size
+  claim stack.cartons_in(pattern, fewer, 1)
+    == stack.cartons_in(pattern, tiers, 1)[..stack.cartons_in(pattern, fewer, 1).size]
+
+  if fewer < tiers { fewer_tiers_come_first(pattern, Size(tiers - 1), fewer) }
+}
+
+proof fn same_tiers_same_stack(pattern: Pattern, other: Pattern, tiers: Size) {
+  require every level in 0..tiers { other.tier_at(Size(level)) == pattern.tier_at(Size(level)) }
+  claim stack.cartons_in(other, tiers, 1) == stack.cartons_in(pattern, tiers, 1)
+  claim advice.books_in(other, tiers) == advice.books_in(pattern, tiers)
+  claim advice.height_of(other, tiers) == advice.height_of(pattern, tiers)
+
+  if tiers > 0 { same_tiers_same_stack(pattern, other, Size(tiers - 1)) }
+}
+
+proof fn is_cut_from(pattern: Pattern, cut: Pattern, full_tiers: Size, tiers: Size, on_top: Size) {
+  require 1 <= tiers <= full_tiers and 1 <= on_top <= pattern.tier_at(tiers - 1).placements.size
+  require every level in 0..tiers - 1 { cut.tier_at(Size(level)) == pattern.tier_at(Size(level)) }
+  require cut.tier_at(tiers - 1).placements == pattern.tier_at(tiers - 1).placements[..on_top]
+
+  spec laid = stack.cartons_in(cut, tiers, 1)
+  spec full = stack.cartons_in(pattern, full_tiers, 1)
+  claim 1 <= laid.size <= full.size
+    and laid == full[..laid.size]
+    and full[laid.size - 1].tier == tiers
+  claim advice.books_in(cut, tiers) == books_up_to(pattern, tiers, on_top)
+  claim advice.height_of(cut, tiers) == advice.height_of(pattern, tiers)
+
+  same_tiers_same_stack(pattern, cut, Size(tiers - 1))
+  fewer_tiers_come_first(pattern, full_tiers, tiers)
+}
