@@ -69,6 +69,24 @@ fn print_report(given: Plan, options: Options) -> Bool {
     }
   }
 
+  // An order is stated as it's filled from the recommended tiers, just after the pattern's summary.
+  claim if succeeds and options.order is some(books) {
+    spec at = if given.storage.pile == 1 { 3 } else { 4 }
+    every pattern in given.patterns {
+      if advice.advise(given.pallet, given.storage, pattern) is :stack(best) and best.tiers > 0 {
+        any print_lines(lines) returned _ {
+          lines.size > at
+            and report.is_heading(lines[0], pattern, :stack(best))
+            and report.begins_with_order(
+              lines[at..],
+              books,
+              order.fill(given.pallet, given.storage, pattern, best.tiers, books),
+            )
+        }
+      }
+    }
+  }
+
   claim if succeeds {
     result == every pattern in given.patterns {
       advice.advise(given.pallet, given.storage, pattern) is :stack(best) and best.tiers > 0

@@ -3,7 +3,7 @@ import unicode
 import ./advice { Advice, Recommendation }
 import ./layout { Pallet, Pattern }
 import ./loads { Load }
-import ./order { Order }
+import ./order { Order, Shipment }
 import ./stack { Block }
 import ./storage { Storage, permille_kept }
 import ./support { Unsupported }
@@ -48,6 +48,34 @@ pub spec fn is_pile_line(line: Str, pallets: Int, blocks: [Block]) -> Bool {
   )
 }
 
+// Whether the lines begin with an order's pallets and books, and the last pallet's cartons, tiers
+// and books, or else say that it can't be filled.
+pub spec fn begins_with_order(lines: [Text], books: Int, shipment: Shipment?) -> Bool {
+  subject = "  An order of " + counted(books, "book")
+  sent = shipment else return lines.size > 0 and lines[0] == subject + " can't be filled."
+  lines.size > 1
+    and lines[0]
+      == subject
+        + " takes "
+        + counted(sent.pallets, "pallet")
+        + ", holding "
+        + counted(sent.books, "book")
+        + "."
+    and lines[1].starts_with(
+      "  The last has "
+        + counted(sent.last.totals.cartons, "carton")
+        + " in "
+        + counted(sent.last.tiers, "tier")
+        + ": "
+        + counted(sent.last.totals.books, "book")
+        + ", "
+    )
+}
+
+spec fn counted(count: Int, noun: [u8]) -> [u8] {
+  decimal_with_commas(count) + " " + noun + if count == 1 { "" } else { "s" }
+}
+
 // `listed` is how many of the most loaded cartons to show.
 pub fn verdict(
   pattern: Pattern,
@@ -67,6 +95,11 @@ pub fn verdict(
   claim result.size > 0 and is_heading(result[0], pattern, found)
   claim if found is :stack(best) and best.tiers > 0 and best.pile is not none {
     result.size > 2 and is_pile_line(result[2], storage.pile, best.loads.map(load => load.block))
+  }
+
+  claim if found is :stack(best) and best.tiers > 0 and ordered is some(asked) {
+    spec at = if best.pile is none { 3 } else { 4 }
+    result.size > at and begins_with_order(result[at..], asked.books, asked.shipment)
   }
 
   match found {
@@ -126,6 +159,8 @@ fn why_no_more(best: Recommendation, storage: Storage) -> Text {
 }
 
 fn order_lines(ordered: Order?) -> List<Text> {
+  claim if ordered is some(given) { begins_with_order(result, given.books, given.shipment) }
+
   asked = ordered else return []
   subject = "An order of {asked.books.with_noun("book", "books")}"
   shipment = asked.shipment else return ["  {subject} can't be filled."]
