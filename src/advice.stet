@@ -147,11 +147,7 @@ pub fn assess(pallet: Pallet, storage: Storage, pattern: Pattern, tiers: Size) -
     :unsafe(:in_pile(_, _)) => false
   }
 
-  totals = add_up(pattern, tiers)
-  if totals.height > pallet.max_height { return :unsafe(:too_tall(totals.height)) }
-  if pallet.max_load is some(limit) and totals.weight > limit {
-    return :unsafe(:too_heavy(totals.weight))
-  }
+  if limit_passed(pallet, add_up(pattern, tiers)) is some(obstacle) { return :unsafe(obstacle) }
 
   built = Stack(pallet, pattern, tiers)
   found = loads.solve(built) catch collapse {
@@ -162,6 +158,24 @@ pub fn assess(pallet: Pallet, storage: Storage, pattern: Pattern, tiers: Size) -
   }
 
   if worst_crushed(storage, found) is some(worst) { :unsafe(:crushes(worst)) } else { :safe(found) }
+}
+
+// The verdict alone. It's much quicker for a stack that tips, since no carton has to be named.
+pub fn is_safe(pallet: Pallet, storage: Storage, pattern: Pattern, tiers: Size) -> Bool {
+  claim if result { assess(pallet, storage, pattern, tiers) is :safe(_) }
+  claim if assess(pallet, storage, pattern, tiers) returns verdict {
+    result == (verdict is :safe(_))
+  }
+
+  if limit_passed(pallet, add_up(pattern, tiers)) is not none { return false }
+  found = loads.solve(Stack(pallet, pattern, tiers)) catch _ { return false }
+  worst_crushed(storage, found) is none
+}
+
+fn limit_passed(pallet: Pallet, totals: Totals) -> Obstacle? {
+  if totals.height > pallet.max_height { return :too_tall(totals.height) }
+  if pallet.max_load is some(limit) and totals.weight > limit { return :too_heavy(totals.weight) }
+  none
 }
 
 fn worst_crushed(storage: Storage, found: [Load]) -> Load? {

@@ -70,12 +70,12 @@ pub fn fill(
     spec rest = ordered - (sent.pallets - 1) * full.sum(books_of)
     advice.books_in(pattern, sent.last.tiers - 1) < rest and every fewer in 1..sent.last.on_top {
       books_up_to(pattern, sent.last.tiers, fewer) < rest
-        or advice.assess(
+        or not advice.is_safe(
           pallet,
           storage,
           pattern.cut_short(sent.last.tiers, fewer),
           sent.last.tiers,
-        ) is :unsafe(_)
+        )
     }
   }
 
@@ -111,14 +111,13 @@ fn last_pallet(pallet: Pallet, storage: Storage, pattern: Pattern, books: Int) -
       is :safe(_)
   claim every fewer in 1..result.on_top {
     books_up_to(pattern, result.tiers, fewer) < books
-      or advice.assess(pallet, storage, pattern.cut_short(result.tiers, fewer), result.tiers)
-        is :unsafe(_)
+      or not advice.is_safe(pallet, storage, pattern.cut_short(result.tiers, fewer), result.tiers)
   }
 
   (tiers, needed) = just_enough(pattern, books)
   var on_top = needed
   while on_top < pattern.tier_at(tiers - 1).placements.size
-      and advice.assess(pallet, storage, pattern.cut_short(tiers, on_top), tiers) is :unsafe(_) {
+      and not advice.is_safe(pallet, storage, pattern.cut_short(tiers, on_top), tiers) {
     on_top += 1
   }
 
