@@ -2,7 +2,7 @@
 
 Works out how weight passes down through a pallet of book cartons. For each tier pattern it reports
 the tallest safe stack in damp storage, the books that it holds, and its most loaded cartons. The
-pallet may be slatted, and stored in a pile of up to four.
+pallet may be slatted, and stored in a pile of up to four. It can also work out the pallets for an order.
 
 ## Running it
 
@@ -12,6 +12,7 @@ Build it with `stet release -o out/pallet`, and then:
     out/pallet examples/warehouse.plan --top 2   # list 2 of the most loaded cartons, not 5
     out/pallet examples/warehouse.plan --paths   # also what each carton passes to each one below
     out/pallet - < examples/warehouse.plan       # read the plan from standard input
+    out/pallet examples/warehouse.plan --order 5000   # also the pallets that 5,000 books take
 
 Part of the report, with `--top 2`:
 
@@ -34,6 +35,12 @@ paths, an upper pallet is "the pallet", in tier 0.
 
       most loaded         pallet  tier  carries kg  effective kg  allowed kg  used
       novels at (0, 300)       1     3        54.3         216.7       242.7   90%
+
+With `--order`, which takes from 1 to 100,000,000 books, each pattern that gives a stack gets two more
+lines. If its recommended tiers hold no books, one line says that the order can't be filled.
+
+      An order of 5,000 books takes 3 pallets, holding 5,024 books.
+      The last has 17 cartons in 2 tiers: 544 books, 440 mm high, 246.5 kg.
 
 It exits with 0 if every pattern gives a stack, 1 if a pattern fails, 2 if the plan or the command
 line is refused, and 3 if the report couldn't be written. If the reader of a pipe goes away, as `head`
@@ -88,18 +95,26 @@ Tiers are added until the next would crush a carton, tip some over, or pass a li
 For a pile, the advice is the most tiers that can be built in that way, and that are also safe in every
 pile of finished pallets from 2 up to `pile`.
 
+An order takes the fewest pallets that hold it, and all but the last have the recommended tiers. The last
+has just enough cartons to finish it, laid tier by tier in the plan's order, and a `place` line lays its
+cartons along x, row by row. If that partly filled tier would be unsafe, the next cartons are added until
+it isn't. So **send all the cartons that are stated,** even if fewer would hold the order. The last
+pallet is stored by itself, whatever `pile` says.
+
 This is a model of a pallet at rest, and hasn't been compared with crush tests. Take care:
 - **An off-center load may be understated,** because of how the pressure under a carton is split. A 20 kg
   carton, 400 mm long, that overhangs by 100 mm, with 10 kg on it 60 mm further out, has an effective load
   of 33 kg. Counting all the pressure that the load adds would give 47 kg.
 - **The moments between finished tiers aren't checked.** If one carton balances another, the stack can
-  tip or crush when just one of them is on, while a tier is built or picked.
+  tip or crush when just one of them is on, while a tier is built or picked. An order's last pallet is
+  checked as it's left, but not while its top tier is laid.
 - **Fewer tiers aren't always safer in a pile.** With another tier on top, the runners may miss the
   cartons. Only piles with just the recommended tiers on every pallet are known to be safe.
 
 A usual pallet takes well under a second. Time and memory grow steeply with the cartons in a tier:
 40 tiers of 48 take about 2 seconds, and 30 tiers of 130 about 15. A pile of 4 with 40 tiers of 48
-takes 10 to 35 seconds.
+takes 10 to 35 seconds. An order solves one more stack for a partly filled tier, and at most one for each
+carton that has to be added.
 
 ## What's proved, checked and tested
 
@@ -134,6 +149,12 @@ takes 10 to 35 seconds.
   cartons before it held still, and not if that one is held too.
 - The allowed load is exactly what the table above and the safety factor give, rounded down to a gram.
   It's never above the dry strength, and never rises with humidity or the safety factor.
+- An order takes the fewest pallets that hold it, and they never hold fewer books than were ordered. Their
+  stated books, and the last one's, are the exact sums over their cartons. It can't be filled exactly when
+  the recommended tiers hold no books.
+- An order's last pallet has the first cartons of a full one, in the plan's order, and its tiers, height and
+  weight are theirs. It's within the pallet's limits, each carton has an effective load worked out, and none
+  is above its allowed load. With any fewer cartons, the order would be short or that stack turned down.
 
 **Checked on every run,** in floating point. It's proved that these checks are made, but only tested that
 they're right:
@@ -153,4 +174,6 @@ they're right:
 - How cartons are held still, and so that the one said to tip really falls.
 - That a plan with no mistake is accepted, that mistakes such as a misspelled word or a pile with no
   pallet weight are refused, and the messages for them.
-- All that's printed apart from each pattern's heading, and a pile's size and books.
+- That an order outside its range is refused, and that the rest of the report is the same with an order.
+- All that's printed apart from each pattern's heading, a pile's size and books, and the lines on an order
+  up to the last pallet's books.
