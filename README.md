@@ -118,43 +118,55 @@ carton that has to be added.
 
 ## What's proved, checked and tested
 
-**Proved,** for every run that gets an answer:
+**Proved,** for every run that gets an answer. The rules on loads and tipping take the solver's figures and
+verdicts as given, and it's only tested that those are right.
+
+The plan:
 - A plan that's accepted has the pallet, boards, runners, storage and pile that its lines give, and each
   tier has just the cartons that its `place` lines lay, with their sizes, weights, strengths and books,
   turned or not. Its boards and runners lie within the pallet.
-- A plan whose lines put two boards, two runners or two cartons of a tier on the same ground is refused.
-  A refused plan gets no report, and exits with 2.
-- A pattern fails as unsupported exactly when a carton's center isn't strictly inside its supports, in a
-  listed tier or in a repeat that fits under the height limit. The carton that's named is one of those,
-  in the lowest such tier.
-- Each pattern gets a heading, which says that it fails or gives its recommended tiers and the exact sum
-  of the books in them. After a whole report, the exit code is 0 if no pattern fails, and otherwise 1.
-  If writing the report fails, other than by a closed pipe, it's 3.
-- A pile's stated books are the exact sum over all of its cartons.
-- The recommended tiers keep to the pallet's height and load limits.
+- A plan is refused if two boards, two runners or two cartons of a tier overlap. A refused plan gets no
+  report, and exits with 2.
+
+Supports:
+- A pattern fails as unsupported if a carton's center isn't strictly inside its supports, and only then.
+  That covers the listed tiers, and the repeats that fit under the height limit. The carton that's named is
+  an unsupported one, in the lowest tier that has any.
+- In a recommended pile, each upper pallet's center is strictly inside its supports.
 - The stack that's solved has just the pattern's cartons on each pallet, and the upper pallets. They touch
   wherever they overlap what's just below, except in a gap between boards or runners. They touch nowhere
   else, and no contact counts twice.
-- In the recommended stack and every shorter one on a single pallet, and in the recommended pile and every
-  smaller one, each carton has an effective load worked out, and none is above its allowed load. An
-  effective load allows for the highest pressure that was worked out anywhere on the carton's lid.
-- In a recommended pile, each upper pallet's center is strictly inside its supports.
-- Every taller stack is turned down, on the way up or in one of the piles. The reason that's found for one
-  more tier is a single pallet's if there is one, and otherwise the smallest unsafe pile's.
-- A stack or a pile is only turned down if it passes a limit, if an effective load in it is above the
-  allowed load, if an upper pallet's center isn't inside its supports, or if the solver says that it tips
-  or can't be worked out. It only can't be worked out after 200 steps, when the equations give no next
-  step, or when a load is too large to count.
-- The carton that's said to tip is one that the solver's verdict turns on: the stack tips with all the
-  cartons before it held still, and not if that one is held too.
+
+The recommended stack:
+- It keeps to the pallet's height and load limits.
+- No carton's effective load is above its allowed load, and no carton is left out. That holds after each
+  tier on the way up, and in the recommended pile and every smaller one. An effective load allows for the
+  highest pressure that the solver found on the carton's lid.
 - The allowed load is exactly what the table above and the safety factor give, rounded down to a gram.
   It's never above the dry strength, and never rises with humidity or the safety factor.
-- An order takes the fewest pallets that hold it, and they never hold fewer books than were ordered. Their
-  stated books, and the last one's, are the exact sums over their cartons. It can't be filled exactly when
-  the recommended tiers hold no books.
-- An order's last pallet has the first cartons of a full one, in the plan's order, and its tiers, height and
-  weight are theirs. It's within the pallet's limits, each carton has an effective load worked out, and none
-  is above its allowed load. With any fewer cartons, the order would be short or that stack turned down.
+- Every taller stack is turned down, on the way up or in one of the piles. The reason that's found for one
+  more tier is a single pallet's if there is one, and otherwise the smallest unsafe pile's.
+- A stack or a pile is only turned down if it passes a limit, overloads a carton or leaves an upper pallet
+  unsupported, or if the solver says that it tips or gives up. The solver only gives up after 200 steps,
+  when it can find no next step, or when a load is too large to count.
+- When a carton is said to tip, the stack still tips if all the cartons before it are held still, but not
+  if that one is held too.
+
+Orders:
+- An order's pallets never hold fewer books than were ordered. Their stated books, and the last one's, are
+  the exact sums over their cartons.
+- They're the fewest pallets that hold it with no more than the recommended tiers on any. That limit is
+  kept for the last pallet too, even where it could safely hold more because it isn't piled.
+- The report says that an order can't be filled if the recommended tiers hold no books, and only then.
+- The last pallet has the first cartons of a full one, in the plan's order, and its tiers, height and weight
+  are theirs. Once they're all laid, it's within the pallet's limits, and no carton's effective load is
+  above its allowed load. With any fewer cartons, the order would be short or that stack turned down.
+
+The report:
+- Each pattern gets a heading, which says that it fails or gives its recommended tiers and the exact sum
+  of the books in them. A pile's stated books are the exact sum over all of its cartons.
+- After a whole report, the exit code is 0 if no pattern fails, and otherwise 1. If writing the report
+  fails, other than by a closed pipe, it's 3.
 
 **Checked on every run,** in floating point. It's proved that these checks are made, but only tested that
 they're right:
@@ -163,9 +175,9 @@ they're right:
 - A stack is only said to tip once a way for it to fall has been found.
 
 **Only tested:**
-- That the solver finds the balance when there is one. So "the tallest safe stack" is proved only given
-  the solver's verdicts. On random stacks and piles, those are compared with statics alone: one that's
-  said to stand or to tip does, and one with no verdict couldn't stand on contacts 0.5 mm smaller all round.
+- That the solver finds the balance when there is one. On random stacks and piles, its verdicts are compared
+  with statics alone: one that's said to stand or to tip does, and one with no verdict couldn't stand on
+  contacts 0.5 mm smaller all round.
   The one known exception is a gram beside 100 tonnes on a square millimeter, which can get no verdict.
 - The pressures and loads themselves, including the part of the effective load that comes from a
   carton's bottom: against cases solved by hand, against the laws of rigid blocks and the definition
@@ -174,6 +186,8 @@ they're right:
 - How cartons are held still, and so that the one said to tip really falls.
 - That a plan with no mistake is accepted, that mistakes such as a misspelled word or a pile with no
   pallet weight are refused, and the messages for them.
-- That an order outside its range is refused, and that the rest of the report is the same with an order.
-- All that's printed apart from each pattern's heading, a pile's size and books, and the lines on an order
-  up to the last pallet's books.
+- That `--order` is read as it's typed and refused outside its range, and that it leaves the rest of the
+  report the same.
+- How the rest of the report is printed: both tables, the line on one more tier, a full pallet's carton count,
+  and every height and weight. Printing is proved just for each pattern's heading, a pile's size and books,
+  and an order's counts of pallets, cartons, tiers and books.
