@@ -58,3 +58,69 @@ Already settled by the owner, and still so:
 - An off-center load may be understated. README.md's example, at `strength=35`, is recommended at 96%.
 - No plan is refused for its size. A pile of 4 with 18 tiers of 30 takes a second, but one with 90 tiers of
   about 44 loose books takes 84. A tier of 10,000 cartons was stopped after 400 seconds.
+
+## 2027-01-07, a second look (7a8e8e2)
+
+**One minor bug found,** which doesn't change the recommended tiers. The first review checked stacks of up to
+60 blocks, so this one tried full pallets, on the built command:
+- 40,000 random plans of up to 3,400 cartons, with mixed titles, holes, slip sheets, empty cartons, boards and
+  piles. About 17,000 were refused or failed, mostly as unsupported. None panicked, or took over 3 seconds.
+- Verdicts on up to 400 blocks, against statics by a linear program. About 5,000 recommended stacks stand, and
+  1,300 that are said to tip do. All 289 that are "too near to tipping" are within 0.1 mm of their edge.
+- Which carton is said to tip: 2,485 against statics, which found the bug. 110,000 more, checked only for naming
+  a carton that's flat on the deck or has nothing on it, and 28,000 small stacks on or just past their edge, gave no other.
+- 1,500 patterns, each listed twice, and each beside an unrelated column of 900 kg cartons. No load changed.
+- A plan from a named pipe or /dev/stdin, a folder, odd file names, closed streams, a report appended to its own
+  plan, and cartons named `tier` or `turned`, or with control codes.
+- README.md's timings. They're about right: its pile of 4 took 10 to 46 seconds, with other runs going on.
+
+### Bug: a stack that only just tips can be blamed on a carton that can't tip
+
+    pallet length=1200 width=1000 max-height=300
+    storage humidity=50
+    carton empty length=400 width=360 height=100 weight=0.05 strength=2000 books=0
+    carton a length=320 width=230 height=100 weight=25 strength=2000 books=2
+    carton b length=560 width=250 height=100 weight=25 strength=2000 books=4
+    pattern p
+    tier
+    place b x=590 y=330 turned
+    place b x=200 y=20
+    place a x=-80 y=250 turned
+    place empty x=230 y=450 turned
+    place empty x=900 y=-100
+    place b x=1000 y=670 turned
+    place a x=-30 y=800 turned
+    tier
+    place a x=740 y=600
+    place empty x=220 y=0
+    place empty x=150 y=530 turned
+    place a x=670 y=-40
+    place a x=-100 y=260 turned
+    tier
+    place a x=320 y=710 turned
+    place empty x=110 y=110 turned
+    place b x=640 y=690
+    place b x=470 y=40
+    place empty x=-90 y=550
+
+- **The program says** "Tier 3 would tip over empty at (230, 450) in tier 1." That carton lies wholly on a solid
+  deck, so nothing on top of it can tip it.
+- **The right answer** is "Tier 3 would tip over empty at (150, 530) in tier 2." NOTES.md names the last carton
+  that goes over with all before it held still. By statics, that one does, and the stack stands once it's held too.
+  The program names it as well if the plan's last line is left out.
+- **The harm is small.** The 2 tiers that are recommended are right, but staff would move the wrong carton. It's
+  rare, too: this stack is less than 0.1 mm past its edge.
+
+### For the owner to decide
+The first review's five gaps are still open. README.md names one more that could hurt a user.
+
+6. **Nothing limits what the lowest pallet of a pile bears.** `max-load` counts one pallet's cartons, as the ticket
+   asked, and a pallet never crushes. This plan's heading says "loaded to at most 1200 mm and 600 kg", and its pile
+   puts 2,475 kg on the lowest deck. The report gives the pile's weight, with no warning. Should a pile have a limit?
+
+       pallet length=1200 width=1000 max-height=1200 max-load=600 weight=25
+       storage humidity=50 pile=4
+       carton a length=400 width=250 height=300 weight=12.5 strength=400 books=10
+       pattern p
+       tier
+       place a x=0 y=0 columns=3 rows=4
