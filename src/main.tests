@@ -481,11 +481,11 @@ test "a number of tiers that tips a pile doesn't end the search" with scenarios 
   })
 }
 
-test "a weight and runners change nothing in a pile of 1" with scenarios {
+test "a weight and runners that hold the pallet up change nothing in a pile of 1" with scenarios {
   text = """
     pallet length=800 width=600 max-height=600 weight=20
     runner x=0 y=0 length=100 width=600
-    runner x=100 y=0 length=100 width=600
+    runner x=700 y=0 length=100 width=600
     storage humidity=50 pile=1
     carton novels length=400 width=300 height=200 weight=10 strength=90 books=30
     pattern column
@@ -800,6 +800,139 @@ test "the last pallet may have tiers that would tip a pile" with scenarios {
     expect outcome(text, "--order 61").1.lines()[4..6] == [
       "  An order of 61 books takes 2 pallets, holding 80 books.",
       "  The last has 1 carton in 1 tier: 20 books, 200 mm high, 10 kg.",
+    ]
+  })
+}
+
+test "runners that are all on one side fail the pattern, even in a pile of 1" with scenarios {
+  text = """
+    pallet length=800 width=600 max-height=600 weight=20
+    runner x=0 y=0 length=100 width=600
+    runner x=100 y=0 length=100 width=600
+    storage humidity=50 pile=1
+    carton novels length=400 width=300 height=200 weight=10 strength=90 books=30
+    pattern column
+      tier
+        place novels x=0 y=0 columns=2 rows=2
+    """
+  expected = """
+    Pallet 800 x 600 mm, loaded to at most 600 mm.
+    At 50% humidity, cartons keep 100% of their strength. The safety factor is 1.
+
+    Pattern column: FAILS
+      Tier 1 would tip over the pallet.
+
+    """
+  with_tool(() => {
+    expect run_command("- --top 1", input: text) == CommandResult { exit_code: 1, stdout: expected }
+  })
+}
+
+test "a stack stops before it would tip its pallet off the runners" with scenarios {
+  text = """
+    pallet length=1200 width=1000 max-height=1200 weight=20
+    runner x=300 y=0 length=100 width=1000
+    runner x=800 y=0 length=100 width=1000
+    storage humidity=50
+    carton a length=300 width=400 height=200 weight=15 strength=400 books=10
+    pattern p
+    tier
+    place a x=0 y=0 rows=2
+    """
+  expected = """
+    Pallet 1200 x 1000 mm, loaded to at most 1200 mm.
+    At 50% humidity, cartons keep 100% of their strength. The safety factor is 1.
+
+    Pattern p: 1 tier, 20 books
+      2 cartons, 200 mm high, 30 kg.
+      Tier 2 would tip over the pallet.
+
+    """
+  with_tool(() => {
+    expect run_command("- --top 1", input: text) == CommandResult { stdout: expected }
+  })
+}
+
+test "a center on a runner's edge tips the pallet, but crushing is named first" with scenarios {
+  text = """
+    pallet length=1200 width=1000 max-height=1200 weight=15
+    runner x=300 y=0 length=100 width=1000
+    runner x=800 y=0 length=100 width=1000
+    storage humidity=50
+    carton a length=300 width=400 height=200 weight=15 strength=400 books=10
+    carton weak length=300 width=400 height=200 weight=15 strength=10 books=10
+    pattern on-the-edge
+    tier
+    place a x=0 y=0 rows=2
+    pattern just-inside
+    tier
+    place a x=1 y=0 rows=2
+    pattern crushes-too
+    tier
+    place weak x=1 y=0 rows=2
+    """
+  expected = """
+    Pallet 1200 x 1000 mm, loaded to at most 1200 mm.
+    At 50% humidity, cartons keep 100% of their strength. The safety factor is 1.
+
+    Pattern on-the-edge: FAILS
+      Tier 1 would tip over the pallet.
+
+    Pattern just-inside: 1 tier, 20 books
+      2 cartons, 200 mm high, 30 kg.
+      Tier 2 would tip over the pallet.
+
+    Pattern crushes-too: 1 tier, 20 books
+      2 cartons, 200 mm high, 30 kg.
+      Tier 2 would crush weak at (1, 0) in tier 1: 15 kg effective, 10 kg allowed.
+
+    """
+  with_tool(() => {
+    expect run_command("- --top 1", input: text) == CommandResult { exit_code: 1, stdout: expected }
+  })
+}
+
+test "the outline around the runners cuts a corner, and comes before a pile's faults"
+    with scenarios {
+  text = """
+    pallet length=1200 width=1000 max-height=1200 weight=20
+    runner x=0 y=0 length=1200 width=100
+    runner x=0 y=100 length=100 width=900
+    storage humidity=50 pile=2
+    carton a length=400 width=400 height=200 weight=20 strength=400 books=10
+    pattern far-corner
+    tier
+    place a x=800 y=600
+    """
+  expected = """
+    Pallet 1200 x 1000 mm, loaded to at most 1200 mm.
+    At 50% humidity, cartons keep 100% of their strength. The safety factor is 1.
+
+    Pattern far-corner: FAILS
+      Tier 1 would tip over the pallet.
+
+    """
+  with_tool(() => {
+    expect run_command("- --top 1", input: text) == CommandResult { exit_code: 1, stdout: expected }
+  })
+}
+
+const inset_runners = """
+  pallet length=1200 width=1000 max-height=400
+  runner x=300 y=0 length=100 width=1000
+  runner x=800 y=0 length=100 width=1000
+  storage humidity=50
+  carton a length=400 width=400 height=200 weight=15 strength=400 books=10
+  pattern p
+  tier
+  place a x=0 y=100 columns=3 rows=2
+  """
+
+test "a last pallet gets the carton that keeps it on its runners" with scenarios {
+  with_tool(() => {
+    expect outcome(inset_runners, "--order 121").1.lines()[3..5] == [
+      "  An order of 121 books takes 2 pallets, holding 140 books.",
+      "  The last has 2 cartons in 1 tier: 20 books, 200 mm high, 30 kg.",
     ]
   })
 }
