@@ -364,6 +364,13 @@ pub fn advise(pallet: Pallet, storage: Storage, pattern: Pattern) -> Advice {
     }
   }
 
+  // Nobody is told to lay a tier that tips the pallet off its runners.
+  claim if result is :stack(best) {
+    every tiers in 1..=best.tiers {
+      support.stays_on_runners(pallet, stack.cartons_in(pattern, tiers, 1))
+    }
+  }
+
   // Whatever the storage, nobody is told to load a carton past its rated strength.
   claim if result is :stack(best) {
     every load in best.loads {

@@ -5,6 +5,7 @@ import ./samples {
   novels, pattern_of, place, placement_of, random_loaded_pallet, random_pattern, region_of,
   roomy_pallet,
 }
+import ./statics
 import ./storage { Humidity }
 import ./units { Position }
 
@@ -147,6 +148,17 @@ test "the carton that's said to tip is one that falls, whatever stands beside it
   expect any level in 1..named.tier - bases { topples_at(pile, level) }
 }
 
+test "strong columns are stacked until the next tier would tip the pallet" (seed: u32) {
+  var rng = random.new(seed)
+  (pallet, pattern) = samples.random_footed_pallet(edit rng)
+  var expected: Size = 0
+  while expected < 4 and statics.is_upright(pallet, Stack(pallet, pattern, expected + 1).blocks) {
+    expected += 1
+  }
+
+  expect advise(pallet, dry, pattern) is :stack(best) and best.tiers == expected
+}
+
 const snug_pallet = Pallet { length: 400, width: 300, max_height: 10_000, weight: 10_000 }
 
 test "a carton in a pile may bear exactly its strength, and not a gram more" {
@@ -192,6 +204,7 @@ fn is_safe_model(
   tiers: Size,
   pallets: Pallets,
 ) -> Bool {
+  if not statics.is_upright(pallet, Stack(pallet, pattern, tiers).blocks) { return false }
   built = Stack(pallet, pattern, tiers, pallets)
   for at, block in built.blocks {
     under = built.patches.filter(patch => patch.upper == at).map(patch => patch.area)

@@ -5,6 +5,7 @@ import ./advice { Totals, books_of }
 import ./layout { Pallet, Pattern }
 import ./stack
 import ./storage { Storage }
+import ./support
 
 pub type Quantity = Int where 1 <= it <= 100_000_000
 
@@ -63,6 +64,11 @@ pub fn fill(
         == full[..last.totals.cartons]
       and advice.assess(pallet, storage, pattern.cut_short(last.tiers, last.on_top), last.tiers)
         is :safe(_)
+  }
+
+  // They don't tip the pallet off its runners.
+  claim if result is some(sent) {
+    support.stays_on_runners(pallet, full[..sent.last.totals.cartons])
   }
 
   // With any fewer, the order would be short or the last pallet unsafe.

@@ -88,7 +88,9 @@ fn stack_of(pallet: Pallet, laid: [stack.Block]) -> Stack {
   Stack(pallet, pattern_of(tiers), tiers.size)
 }
 
-fn is_safe_model(storage: Storage, built: Stack) -> Bool {
+fn is_safe_model(pallet: Pallet, storage: Storage, laid: [stack.Block]) -> Bool {
+  if not statics.is_upright(pallet, laid) { return false }
+  built = stack_of(pallet, laid)
   found = loads.solve(built) catch _ { return false }
   found.all(
     load => load.effective <= storage.allowed_load(placement_of(load.block).carton.strength)
@@ -104,8 +106,10 @@ fn check_against_model(
 ) {
   blocks = Stack(pallet, pattern, tiers).blocks
   cartons = blocks.map(block => placement_of(block).carton)
+  expect is_safe_model(pallet, storage, blocks)
+
   var pallets = 1, laid: Size = 0, books = 0
-  while books < ordered or not is_safe_model(storage, stack_of(pallet, blocks[..laid])) {
+  while books < ordered or not is_safe_model(pallet, storage, blocks[..laid]) {
     if laid == cartons.size { (pallets, laid) = (pallets + 1, 0) }
     books += cartons[laid].books
     laid += 1
@@ -141,4 +145,13 @@ test "so is one on a plank, where a partly filled tier is often unsafe" (seed: u
     List.filled_by(6, at => place(200 * at, 0, Carton { ..novels, length: 200, weight: 5000 }))
   rng.shuffle(edit tiers[2])
   check_against_model(roomy_pallet, dry, pattern_of(tiers), 3, rng.between(1, 400))
+}
+
+test "so is one on scattered feet, which a partly filled tier often tips" (seed: u32) {
+  var rng = random.new(seed)
+  (pallet, pattern) = samples.random_footed_pallet(edit rng)
+  :stack(best) = advice.advise(pallet, dry, pattern) else panic("the pattern is supported")
+  if best.tiers > 0 {
+    check_against_model(pallet, dry, pattern, best.tiers, rng.between(1, 2 * best.totals.books))
+  }
 }

@@ -4,7 +4,7 @@ import ./geometry { Rectangle, Region }
 import ./layout { Carton, Pallet, Pattern, Placement, Tier }
 import ./stack { Block }
 import ./support
-import ./units { Length, Position }
+import ./units { Grams, Length, Position }
 
 pub const novels = Carton {
   name: "novels",
@@ -78,6 +78,32 @@ pub fn random_loaded_pallet(edit rng: random.Rng) -> (Pallet, Pattern) {
       return (pallet, pattern)
     }
   }
+}
+
+// A pallet that stands on a few scattered feet, and may have no weight. Everything is in steps of
+// 100 mm and 10 kg, so that the center of weight is often exactly on the outline around the feet.
+pub fn random_footed_pallet(edit rng: random.Rng) -> (Pallet, Pattern) {
+  var runners = Region.empty()
+  for _ in 0..rng.between(2, 6) {
+    runners.add(
+      Rectangle.at(100 * rng.between(0, 11), 100 * rng.between(0, 9), 100, 100)
+    ) catch _ {}
+  }
+
+  var spots = [0, 400, 800].flat_map(x => [0, 300, 700].map(y => (x, y)))
+  rng.shuffle(edit spots)
+  spots.truncate(rng.between(1, 9))
+  var tiers = List<List<Placement>>()
+  for _ in 0..rng.between(1, 3) {
+    tiers.push(spots.map(((x, y)) => place(x, y, Carton {
+      ..novels,
+      weight: 10_000 * rng.between(1, 3),
+      strength: 1_000_000,
+    })))
+  }
+
+  weight: Grams? = if rng.below(3) == 0 { none } else { 10_000 * rng.between(1, 9) }
+  (Pallet { ..roomy_pallet, max_height: 800, weight, runners }, pattern_of(tiers))
 }
 
 // Strips along x or along y, of which some touch. One time in five there are none.

@@ -1,7 +1,8 @@
 // Says whether a stack can stand by statics alone, with no springs and none of the solver's code.
 // It can if some pushes at the corners of its patches balance every carton.
+import ./layout { Pallet }
 import ./samples { pattern_of, place, roomy_pallet }
-import ./stack { Stack }
+import ./stack { Block, Stack }
 
 // The corners are first moved in from the patches' edges by `inset` millimeters.
 pub fn can_stand(stack: Stack, inset: F64) -> Bool {
@@ -28,6 +29,36 @@ pub fn can_stand(stack: Stack, inset: F64) -> Bool {
   }
 
   has_solution(rows)
+}
+
+// Whether a pallet on the floor stays upright. It doesn't if there's a line through two corners of
+// its runners, with all of them on one side, around which its weights don't turn it back that way.
+pub fn is_upright(pallet: Pallet, load: [Block]) -> Bool {
+  weights = [(pallet.outline(), pallet.weight else 0)].list()
+    + load.map(block => (block.footprint(), Int(block.weight())))
+  corners = pallet.underside().parts
+    .flat_map(it => [
+      (it.left, it.front),
+      (it.right, it.front),
+      (it.right, it.back),
+      (it.left, it.back),
+    ])
+    .map(((x, y)) => (2 * x, 2 * y))
+  for from in corners {
+    for to in corners {
+      if from == to or corners.any(corner => left_of(from, to, corner) < 0) { continue }
+      moment = weights.sum(
+        ((it, weight)) => weight * left_of(from, to, (it.left + it.right, it.front + it.back))
+      )
+      if moment <= 0 { return false }
+    }
+  }
+
+  true
+}
+
+fn left_of(from: (Int, Int), to: (Int, Int), point: (Int, Int)) -> Int {
+  (to.0 - from.0) * (point.1 - from.1) - (to.1 - from.1) * (point.0 - from.0)
 }
 
 const negligible = 1e-9

@@ -3,6 +3,7 @@ part proofs/support
 
 import ./geometry { Edge, Rectangle, Region }
 import ./layout { Pallet, Pattern, Placement }
+import ./stack { Block }
 import ./units { max_length }
 
 type Reach = Int where -6 * max_length <= it <= 6 * max_length
@@ -199,4 +200,24 @@ pub fn is_pallet_supported(pallet: Pallet, pattern: Pattern, tiers: Size) -> Boo
   claim result == cannot_topple(pallet.outline(), supports_of_pallet(pallet, pattern, tiers))
 
   is_supported(pallet.outline(), supports_of_pallet(pallet, pattern, tiers))
+}
+
+// Whichever way a pallet on the floor might fall, a corner of a runner is on that side of the
+// center of weight of the pallet and its load. Both sides are multiplied by twice that weight.
+pub spec fn stays_on_runners(pallet: Pallet, load: [Block]) -> Bool {
+  own = pallet.weight else 0
+  weight = own + load.sum(block => block.weight())
+  moment_x = own * pallet.length
+    + load.sum(block => block.weight() * (block.footprint().left + block.footprint().right))
+  moment_y = own * pallet.width
+    + load.sum(block => block.weight() * (block.footprint().front + block.footprint().back))
+  every a: Int, b: Int {
+    if a != 0 or b != 0 {
+      any runner in pallet.underside().parts {
+        x = if a > 0 { runner.right } else { runner.left }
+        y = if b > 0 { runner.back } else { runner.front }
+        a * (2 * x * weight - moment_x) + b * (2 * y * weight - moment_y) > 0
+      }
+    }
+  }
 }
