@@ -21,6 +21,7 @@
 10. A pile's stated books are the exact sum over its cartons.
 11. An order's pallets never hold fewer books than were ordered.
 12. The books that an order's pallets are said to hold are the exact sum over their cartons.
+13. No recommended stack, and no order's last pallet, tips its pallet off its runners.
 
 ## Other rules
 - A carton's center of weight is its geometric center.
@@ -33,13 +34,15 @@
 - A stack so near to tipping that its loads can't be worked out counts as unsafe, and the report says so.
 - The search stops at the first stack that's unsafe on a single pallet, even if another tier on top would
   steady it. One that's unsafe only in a pile doesn't stop it.
+- A tier is only said to tip the pallet if it's within the limits, and no carton crushes, tips or is too
+  near to tipping. An empty pallet isn't checked.
 - A pattern also fails if no number of tiers is safe and within the pallet's limits. The report then says
   what's wrong with one tier.
 - What rules out one more tier is given for a single pallet if it can be, and otherwise for the smallest
   unsafe pile. A pile that tips names no carton.
 - An upper pallet whose own center isn't strictly inside its supports tips, wherever its load is.
 - A board or a runner is refused above the `pallet` line. Of two that overlap, the later line is named.
-- A pallet's `weight` is at least a gram, like any other. Without a pile, it and the runners change nothing.
+- A pallet's `weight` is at least a gram, like any other. Without a pile, it and the runners change no load.
 - No plan is refused for its size.
 - A line ends with LF or CR LF. A lone CR doesn't end it, even in a comment.
 - One mistake, such as an overlap, refuses the whole plan. A failed pattern doesn't stop the others.
@@ -57,6 +60,6 @@
 - An order takes the fewest pallets that hold it, and all but the last have the recommended tiers. It
   can't be filled if those hold no books. A pattern that fails gets no line about it.
 - The last pallet has the fewest cartons, laid in the plan's order, that finish the order and are safe on
-  a single pallet, whatever `pile` says. So if just enough would crush, tip or be too near to tipping, it
-  gets more of the same tier.
+  a single pallet, whatever `pile` says. So if just enough would crush, tip, be too near to tipping or
+  tip the pallet, it gets more of the same tier.
 - Cartons with no books are laid in their turn on the last pallet, and left off once it's finished.

@@ -78,7 +78,7 @@ there's a bed of springs that push but never pull. The whole stack is solved at 
 
 In a pile, each upper pallet is a rigid block too, with its weight at its center, and never crushes. Its
 runners rest on the top tier below, on the same springs, and the pile tips if its center isn't strictly
-inside those supports. The lowest pallet doesn't move, and the whole pile is solved at once.
+inside those supports. For the loads, the lowest pallet doesn't move, and the whole pile is solved at once.
 
 A carton's **effective load** is the evenly spread load that would press as hard as its real load does
 at the worst point of its top or bottom. The pressure on its bottom is split in proportion between that
@@ -91,7 +91,11 @@ factor.
 |-|-|-|-|-|-|-|-|-|-|-|-|
 | Strength kept, % | 100 | 96 | 91 | 86 | 81 | 75 | 68 | 60 | 48 | 29 | 15 |
 
-Tiers are added until the next would crush a carton, tip some over, or pass a limit of the pallet's.
+A pallet **tips over** unless the center of weight of the pallet and its cartons together is strictly
+inside the outline that a string would make around all of its runners. The pallet's own weight is at its
+center, and counts as nothing if the plan doesn't give it.
+
+Tiers are added until the next would crush a carton, tip some over, tip the pallet, or pass one of its limits.
 For a pile, the advice is the most tiers that can be built in that way, and that are also safe in every
 pile of finished pallets from 2 up to `pile`.
 
@@ -139,6 +143,9 @@ Supports:
 
 The recommended stack:
 - It keeps to the pallet's height and load limits.
+- After each tier on the way up, the center of weight of the pallet and its cartons is strictly inside the
+  outline around its runners. A tier is only said to tip the pallet if that center isn't, and if the stack
+  is within the limits, stands and crushes no carton.
 - No carton's effective load is above its allowed load, and no carton is left out. That holds after each
   tier on the way up, and in the recommended pile and every smaller one. An effective load allows for the
   highest pressure that the solver found on the carton's lid.
@@ -146,9 +153,9 @@ The recommended stack:
   It's never above the dry strength, and never rises with humidity or the safety factor.
 - Every taller stack is turned down, on the way up or in one of the piles. The reason that's found for one
   more tier is a single pallet's if there is one, and otherwise the smallest unsafe pile's.
-- A stack or a pile is only turned down if it passes a limit, overloads a carton or leaves an upper pallet
-  unsupported, or if the solver says that it tips or gives up. The solver only gives up after 200 steps,
-  when it can find no next step, or when a load is too large to count.
+- A stack or a pile is only turned down if it passes a limit, overloads a carton, tips its pallet or leaves
+  an upper pallet unsupported, or if the solver says that it tips or gives up. The solver only gives up
+  after 200 steps, when it can find no next step, or when a load is too large to count.
 - When a carton is said to tip, the stack still tips if all the cartons before it are held still, but not
   if that one is held too.
 
@@ -159,8 +166,9 @@ Orders:
   kept for the last pallet too, even where it could safely hold more because it isn't piled.
 - The report says that an order can't be filled if the recommended tiers hold no books, and only then.
 - The last pallet has the first cartons of a full one, in the plan's order, and its tiers, height and weight
-  are theirs. Once they're all laid, it's within the pallet's limits, and no carton's effective load is
-  above its allowed load. With any fewer cartons, the order would be short or that stack turned down.
+  are theirs. Once they're all laid, it's within the pallet's limits, it doesn't tip the pallet, and no
+  carton's effective load is above its allowed load. With any fewer cartons, the order would be short or
+  that stack turned down.
 
 The report:
 - Each pattern gets a heading, which says that it fails or gives its recommended tiers and the exact sum

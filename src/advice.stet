@@ -16,6 +16,7 @@ pub type Obstacle =
   | crushes(Load)
   | tips(Block)
   | unsettled
+  | tips_pallet
   | in_pile(Pallets, PileFault)
 
 pub type PileFault = crushes(Load) | tips | unsettled
@@ -131,6 +132,10 @@ pub fn assess(pallet: Pallet, storage: Storage, pattern: Pattern, tiers: Size) -
       and every load in found { is_borne(storage, load) }
   }
 
+  claim if result is :safe(_) {
+    support.stays_on_runners(pallet, stack.cartons_in(pattern, tiers, 1))
+  }
+
   claim if result is :unsafe(:crushes(load)) { not is_borne(storage, load) }
 
   // Each verdict has its grounds, so a stack that stands and bears its loads is never turned down.
@@ -141,6 +146,9 @@ pub fn assess(pallet: Pallet, storage: Storage, pattern: Pattern, tiers: Size) -
     :unsafe(:tips(block)) =>
       loads.solve(whole) fails :tips and block == whole.blocks[balance.find_falling(whole)]
     :unsafe(:unsettled) => loads.solve(whole) fails :unsettled
+    :unsafe(:tips_pallet) => loads.solve(whole) returns solved
+      and (every load in solved { is_borne(storage, load) })
+      and not support.stays_on_runners(pallet, stack.cartons_in(pattern, tiers, 1))
     :unsafe(:too_tall(height)) => height == height_of(pattern, tiers) and height > pallet.max_height
     :unsafe(:too_heavy(weight)) =>
       weight == weight_of(pattern, tiers) and pallet.max_load is some(limit) and weight > limit
@@ -157,18 +165,25 @@ pub fn assess(pallet: Pallet, storage: Storage, pattern: Pattern, tiers: Size) -
     }
   }
 
-  if worst_crushed(storage, found) is some(worst) { :unsafe(:crushes(worst)) } else { :safe(found) }
+  if worst_crushed(storage, found) is some(worst) { return :unsafe(:crushes(worst)) }
+  if support.is_on_runners(pallet, built.blocks) { :safe(found) } else { :unsafe(:tips_pallet) }
 }
 
 // The verdict alone. It's much quicker for a stack that tips, since no carton has to be named.
 pub fn is_safe(pallet: Pallet, storage: Storage, pattern: Pattern, tiers: Size) -> Bool {
   claim if result { assess(pallet, storage, pattern, tiers) is :safe(_) }
+  claim if result {
+    support.stays_on_runners(pallet, stack.cartons_in(pattern, tiers, 1))
+  }
+
   claim if assess(pallet, storage, pattern, tiers) returns verdict {
     result == (verdict is :safe(_))
   }
 
   if limit_passed(pallet, add_up(pattern, tiers)) is not none { return false }
-  found = loads.solve(Stack(pallet, pattern, tiers)) catch _ { return false }
+  built = Stack(pallet, pattern, tiers)
+  if not support.is_on_runners(pallet, built.blocks) { return false }
+  found = loads.solve(built) catch _ { return false }
   worst_crushed(storage, found) is none
 }
 
@@ -394,8 +409,13 @@ pub fn advise(pallet: Pallet, storage: Storage, pattern: Pattern) -> Advice {
 // a further tier would have steadied it. The height limit ends the search if nothing else does.
 fn tallest_alone(pallet: Pallet, storage: Storage, pattern: Pattern) -> Recommendation {
   claim every tiers in 1..=result.tiers { assess(pallet, storage, pattern, tiers) is :safe(_) }
+  claim every tiers in 1..=result.tiers {
+    support.stays_on_runners(pallet, stack.cartons_in(pattern, tiers, 1))
+  }
+
   claim assess(pallet, storage, pattern, result.tiers + 1) == :unsafe(result.obstacle)
   claim result.totals == add_up(pattern, result.tiers) and result.pile is none
+  claim every load in result.loads { is_borne(storage, load) }
   claim if result.tiers == 0 {
     result.loads.is_empty()
   } else {

@@ -7,7 +7,7 @@ import ./samples {
 }
 import ./statics
 import ./storage { Humidity }
-import ./units { Position }
+import ./units { Grams, Position }
 
 const dry = Storage { humidity: 50 }
 
@@ -159,6 +159,22 @@ test "strong columns are stacked until the next tier would tip the pallet" (seed
   expect advise(pallet, dry, pattern) is :stack(best) and best.tiers == expected
 }
 
+// What's wrong with a third tier, on a pallet whose own weight only keeps two on its runner.
+fn third_tier_fault(lefts: [Position], max_load: Grams? = none) -> Obstacle {
+  runners = region_of([Rectangle.at(500, 0, 700, 1000)])
+  pallet = Pallet { ..roomy_pallet, max_height: 600, max_load, weight: 35_000, runners }
+  best = recommended(lefts.map(x => [place(x, 400)].list()), pallet: pallet)
+  expect best.tiers == 2
+  best.obstacle
+}
+
+test "a pallet is only said to tip if nothing else is wrong with that tier" {
+  expect third_tier_fault([200, 100, 100]) == :tips_pallet
+  expect third_tier_fault([200, 100, 100], max_load: 29_999) == :too_heavy(30_000)
+  expect third_tier_fault([210, 70, -70]) is :tips(Block { tier: 2, .. })
+  expect third_tier_fault([210, 60, -40]) == :unsettled
+}
+
 const snug_pallet = Pallet { length: 400, width: 300, max_height: 10_000, weight: 10_000 }
 
 test "a carton in a pile may bear exactly its strength, and not a gram more" {
@@ -183,7 +199,8 @@ test "a pallet whose center is off its supports tips, even if its load would hol
 }
 
 test "a pallet whose center is on its supports still tips if its load is beyond them" {
-  runners = region_of([Rectangle.at(300, 0, 200, 300)])
+  // The first runner holds the pallet up on the floor, but misses the carton in a pile.
+  runners = region_of([Rectangle.at(0, 0, 50, 300), Rectangle.at(300, 0, 200, 300)])
   pallet = Pallet { ..snug_pallet, length: 800, weight: 1000, runners }
   best = recommended([[place(50, 0)]], Storage { ..dry, pile: 2 }, pallet)
   expect best.tiers == 0 and best.obstacle == :in_pile(2, :tips)

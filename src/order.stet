@@ -36,6 +36,10 @@ pub fn fill(
     advice.assess(pallet, storage, pattern, count) is :safe(_)
   }
 
+  proved require every count in 1..=tiers {
+    support.stays_on_runners(pallet, stack.cartons_in(pattern, count, 1))
+  }
+
   spec full = stack.cartons_in(pattern, tiers, 1)
   claim (result is none) == (full.sum(books_of) == 0)
 
@@ -115,6 +119,11 @@ fn last_pallet(pallet: Pallet, storage: Storage, pattern: Pattern, books: Int) -
   claim result.on_top == pattern.tier_at(result.tiers - 1).placements.size
     or advice.assess(pallet, storage, pattern.cut_short(result.tiers, result.on_top), result.tiers)
       is :safe(_)
+  claim result.on_top == pattern.tier_at(result.tiers - 1).placements.size
+    or support.stays_on_runners(
+      pallet,
+      stack.cartons_in(pattern.cut_short(result.tiers, result.on_top), result.tiers, 1),
+    )
   claim every fewer in 1..result.on_top {
     books_up_to(pattern, result.tiers, fewer) < books
       or not advice.is_safe(pallet, storage, pattern.cut_short(result.tiers, fewer), result.tiers)

@@ -148,6 +148,7 @@ fn why_no_more(best: Recommendation, storage: Storage) -> Text {
     :crushes(load) => "crush {located(load.block)}: {overload(load, storage)}"
     :tips(block) => "tip over {located(block)}"
     :unsettled => "leave it too near to tipping for its loads to be worked out"
+    :tips_pallet => "tip over the pallet"
     :in_pile(size, :crushes(load)) => "crush {located(load.block)} of pallet {load.block.pallet}, "
       + "in a pile of {size}: {overload(load, storage)}"
     :in_pile(size, :tips) => "tip over a pile of {size}"

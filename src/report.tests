@@ -80,8 +80,9 @@ test "in a pile, ties go to the lower pallet, and no pallet is listed" {
 }
 
 test "a pile that's balanced on an edge is said to be too near to tipping" {
-  // The upper pallet's center is 50 mm inside its runner, and its carton's is 50 mm outside.
-  runners = region_of([Rectangle.at(350, 0, 150, 300)])
+  // The upper pallet's center is 50 mm inside the second runner, and its carton's is 50 mm outside.
+  // The first only touches the floor.
+  runners = region_of([Rectangle.at(0, 0, 100, 300), Rectangle.at(350, 0, 150, 300)])
   pallet = Pallet { length: 800, width: 300, max_height: 600, weight: 10_000, runners }
   expect verdict_on(pallet, two_high, pattern_of([[place(100, 0)]]))[1]
     == "Tier 1 would leave a pile of 2 too near to tipping for its loads to be worked out."

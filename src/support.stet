@@ -4,12 +4,16 @@ part proofs/support
 import ./geometry { Edge, Rectangle, Region }
 import ./layout { Pallet, Pattern, Placement }
 import ./stack { Block }
-import ./units { max_length }
 
-type Reach = Int where -6 * max_length <= it <= 6 * max_length
+// A point relative to a center of weight, in units so small that it's whole. For a carton they're
+// half millimeters, and for a loaded pallet, half millimeters divided by its grams.
+data Offset { x: i128, y: i128 }
 
-// A point relative to a carton's center. It's in half millimeters, since a center may fall on one.
-data Offset { x: Reach, y: Reach }
+// A way in which something might fall. Its numbers have no limit, so that it can be square to any
+// Offset.
+spec data Direction { x: Int, y: Int }
+
+spec fn Offset.is_toward(self, way: Direction) -> Bool { way.x * @x + way.y * @y > 0 }
 
 fn offset_from_center(footprint: Rectangle, x: Edge, y: Edge) -> Offset {
   Offset {
@@ -18,50 +22,60 @@ fn offset_from_center(footprint: Rectangle, x: Edge, y: Edge) -> Offset {
   }
 }
 
-// Whether the support touches the carton somewhere past its center, in the direction (a, b).
-spec fn touches_beyond_center(footprint: Rectangle, support: Rectangle, a: Int, b: Int) -> Bool {
-  x = if a > 0 { min(footprint.right, support.right) } else { max(footprint.left, support.left) }
-  y = if b > 0 { min(footprint.back, support.back) } else { max(footprint.front, support.front) }
+// Whether the support touches the carton somewhere past its center, in that direction.
+spec fn touches_beyond_center(footprint: Rectangle, support: Rectangle, way: Direction) -> Bool {
+  x = if way.x > 0 {
+    min(footprint.right, support.right)
+  } else {
+    max(footprint.left, support.left)
+  }
+
+  y = if way.y > 0 {
+    min(footprint.back, support.back)
+  } else {
+    max(footprint.front, support.front)
+  }
+
   footprint.overlaps(support)
-    and a * (2 * x - footprint.left - footprint.right)
-        + b * (2 * y - footprint.front - footprint.back)
+    and way.x * (2 * x - footprint.left - footprint.right)
+        + way.y * (2 * y - footprint.front - footprint.back)
       > 0
 }
 
 // Whichever way the carton might fall, a support touches it on that side of its center.
 pub spec fn cannot_topple(footprint: Rectangle, supports: [Rectangle]) -> Bool {
-  every a: Int, b: Int {
-    if a != 0 or b != 0 {
-      any support in supports { touches_beyond_center(footprint, support, a, b) }
+  every way: Direction {
+    if way.x != 0 or way.y != 0 {
+      any support in supports { touches_beyond_center(footprint, support, way) }
     }
   }
 }
 
 // The corners of the patches where the supports touch the carton.
 fn contact_corners(footprint: Rectangle, supports: [Rectangle]) -> List<Offset> {
-  claim every corner in result, a: Int, b: Int {
-    if a * corner.x + b * corner.y > 0 {
-      any support in supports { touches_beyond_center(footprint, support, a, b) }
+  claim every corner in result, way: Direction {
+    if corner.is_toward(way) {
+      any support in supports { touches_beyond_center(footprint, support, way) }
     }
   }
 
-  claim every support in supports, a: Int, b: Int {
-    if touches_beyond_center(footprint, support, a, b) {
-      any corner in result { a * corner.x + b * corner.y > 0 }
+  claim every support in supports, way: Direction {
+    if touches_beyond_center(footprint, support, way) {
+      any corner in result { corner.is_toward(way) }
     }
   }
 
   var corners = List<Offset>()
   for at, support in supports {
-    invariant every each in supports[..at], a: Int, b: Int {
-      if touches_beyond_center(footprint, each, a, b) {
-        any corner in corners { a * corner.x + b * corner.y > 0 }
+    invariant every each in supports[..at], way: Direction {
+      if touches_beyond_center(footprint, each, way) {
+        any corner in corners { corner.is_toward(way) }
       }
     }
 
-    invariant every corner in corners, a: Int, b: Int {
-      if a * corner.x + b * corner.y > 0 {
-        any each in supports { touches_beyond_center(footprint, each, a, b) }
+    invariant every corner in corners, way: Direction {
+      if corner.is_toward(way) {
+        any each in supports { touches_beyond_center(footprint, each, way) }
       }
     }
 
@@ -80,15 +94,15 @@ fn contact_corners(footprint: Rectangle, supports: [Rectangle]) -> List<Offset> 
 fn crosses_axis(corners: [Offset], side: Int) -> Bool {
   require side == 1 or side == -1
   claim if result {
-    every a: Int, b: Int {
-      if a * side > 0 {
-        any corner in corners { a * corner.x + b * corner.y > 0 }
+    every way: Direction {
+      if way.x * side > 0 {
+        any corner in corners { corner.is_toward(way) }
       }
     }
   }
 
   claim if not result {
-    any a: Int, b: Int { is_open(corners, a, b) }
+    any way: Direction { is_open(corners, way) }
   }
 
   for behind in corners {
@@ -101,12 +115,24 @@ fn crosses_axis(corners: [Offset], side: Int) -> Bool {
 
   // The carton can fall over the line from its center to the outermost corner, or else forward.
   prove if outermost_ahead(corners, side) is some(outermost) {
-    is_open(corners, -side * outermost.y, side * outermost.x)
+    is_open(corners, Direction { x: -side * outermost.y, y: side * outermost.x })
   } else {
-    is_open(corners, 0, -1)
+    is_open(corners, Direction { x: 0, y: -1 })
   }
 
   false
+}
+
+// Whether the center is strictly inside the convex outline around the corners.
+fn surround_center(corners: [Offset]) -> Bool {
+  claim result == every way: Direction { not is_open(corners, way) }
+
+  prove if not corners.any(corner => corner.y > 0) { is_open(corners, Direction { x: 0, y: 1 }) }
+  prove if not corners.any(corner => corner.y < 0) { is_open(corners, Direction { x: 0, y: -1 }) }
+  corners.any(corner => corner.y > 0)
+    and corners.any(corner => corner.y < 0)
+    and crosses_axis(corners, 1)
+    and crosses_axis(corners, -1)
 }
 
 // Whether the carton's center is strictly inside the convex outline of its contact patches.
@@ -114,16 +140,11 @@ pub fn is_supported(footprint: Rectangle, supports: [Rectangle]) -> Bool {
   claim result == cannot_topple(footprint, supports)
 
   corners = contact_corners(footprint, supports)
-  prove every a: Int, b: Int {
-    if is_open(corners, a, b) { not cannot_topple(footprint, supports) }
+  prove every way: Direction {
+    if is_open(corners, way) { not cannot_topple(footprint, supports) }
   }
 
-  prove if not corners.any(corner => corner.y > 0) { is_open(corners, 0, 1) }
-  prove if not corners.any(corner => corner.y < 0) { is_open(corners, 0, -1) }
-  corners.any(corner => corner.y > 0)
-    and corners.any(corner => corner.y < 0)
-    and crosses_axis(corners, 1)
-    and crosses_axis(corners, -1)
+  surround_center(corners)
 }
 
 // What the cartons at a level may rest on.
@@ -202,22 +223,94 @@ pub fn is_pallet_supported(pallet: Pallet, pattern: Pattern, tiers: Size) -> Boo
   is_supported(pallet.outline(), supports_of_pallet(pallet, pattern, tiers))
 }
 
-// Whichever way a pallet on the floor might fall, a corner of a runner is on that side of the
-// center of weight of the pallet and its load. Both sides are multiplied by twice that weight.
-pub spec fn stays_on_runners(pallet: Pallet, load: [Block]) -> Bool {
+// A center of weight is at (x, y) divided by twice the weight.
+spec data Center { weight: Int, x: Int, y: Int }
+
+spec fn center_of(pallet: Pallet, load: [Block]) -> Center {
   own = pallet.weight else 0
-  weight = own + load.sum(block => block.weight())
-  moment_x = own * pallet.length
-    + load.sum(block => block.weight() * (block.footprint().left + block.footprint().right))
-  moment_y = own * pallet.width
-    + load.sum(block => block.weight() * (block.footprint().front + block.footprint().back))
-  every a: Int, b: Int {
-    if a != 0 or b != 0 {
+  Center {
+    weight: own + load.sum(block => block.weight()),
+    x: own * pallet.length
+      + load.sum(block => block.weight() * (block.footprint().left + block.footprint().right)),
+    y: own * pallet.width
+      + load.sum(block => block.weight() * (block.footprint().front + block.footprint().back)),
+  }
+}
+
+spec fn reaches_beyond(runner: Rectangle, center: Center, way: Direction) -> Bool {
+  x = if way.x > 0 { runner.right } else { runner.left }
+  y = if way.y > 0 { runner.back } else { runner.front }
+  way.x * (2 * x * center.weight - center.x) + way.y * (2 * y * center.weight - center.y) > 0
+}
+
+// Whichever way a pallet on the floor might fall, a runner reaches to that side of the center of
+// weight of the pallet and its load.
+pub spec fn stays_on_runners(pallet: Pallet, load: [Block]) -> Bool {
+  opaque
+  every way: Direction {
+    if way.x != 0 or way.y != 0 {
       any runner in pallet.underside().parts {
-        x = if a > 0 { runner.right } else { runner.left }
-        y = if b > 0 { runner.back } else { runner.front }
-        a * (2 * x * weight - moment_x) + b * (2 * y * weight - moment_y) > 0
+        reaches_beyond(runner, center_of(pallet, load), way)
       }
     }
   }
+}
+
+// Whether the center of weight of a pallet and its load is strictly inside the convex outline
+// around its runners. A pile has the same center as each of its pallets.
+pub fn is_on_runners(pallet: Pallet, load: [Block]) -> Bool {
+  claim result == stays_on_runners(pallet, load)
+
+  own = pallet.weight else 0
+  var weight: i128 = own, x: i128 = own * pallet.length, y: i128 = own * pallet.width
+  for at, block in load {
+    invariant Center { weight, x, y } == center_of(pallet, load[..at]) and weight >= 0
+
+    footprint = block.footprint()
+    weight += block.weight()
+    x += block.weight() * (footprint.left + footprint.right)
+    y += block.weight() * (footprint.front + footprint.back)
+  }
+
+  prove Center { weight, x, y } == center_of(pallet, load)
+  corners = runner_corners(pallet.underside().parts, weight, x, y)
+  prove every way: Direction {
+    if is_open(corners, way) { not stays_on_runners(pallet, load) }
+  }
+
+  surround_center(corners)
+}
+
+fn runner_corners(runners: [Rectangle], weight: i128, x: i128, y: i128) -> List<Offset> {
+  proved require weight >= 0
+  claim every way: Direction {
+    (any corner in result { corner.is_toward(way) })
+      == any runner in runners { reaches_beyond(runner, Center { weight, x, y }, way) }
+  }
+
+  var corners = List<Offset>()
+  for at, runner in runners {
+    invariant every way: Direction {
+      (any corner in corners { corner.is_toward(way) })
+        == any done in runners[..at] { reaches_beyond(done, Center { weight, x, y }, way) }
+    }
+
+    (left, right) = (2 * runner.left * weight - x, 2 * runner.right * weight - x)
+    (front, back) = (2 * runner.front * weight - y, 2 * runner.back * weight - y)
+    prove left <= right and front <= back
+    prove every way: Direction {
+      reaches_beyond(runner, Center { weight, x, y }, way)
+        == (Offset { x: left, y: front }.is_toward(way)
+          or Offset { x: right, y: front }.is_toward(way)
+          or Offset { x: right, y: back }.is_toward(way)
+          or Offset { x: left, y: back }.is_toward(way))
+    }
+
+    corners.push(Offset { x: left, y: front })
+    corners.push(Offset { x: right, y: front })
+    corners.push(Offset { x: right, y: back })
+    corners.push(Offset { x: left, y: back })
+  }
+
+  corners
 }

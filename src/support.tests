@@ -1,4 +1,5 @@
-import ./samples { pattern_of, place, region_of, roomy_pallet }
+import ./layout { Carton }
+import ./samples { novels, pattern_of, place, region_of, roomy_pallet }
 
 const carton = Rectangle.at(0, 0, 400, 300)
 
@@ -48,6 +49,15 @@ test "a pallet is only supported where its runners touch" {
   pallet = Pallet { length: 800, width: 300, max_height: 1000, runners }
   expect is_pallet_supported(pallet, pattern_of([[place(-301, 0), place(799, 0)]]), 1)
   expect not is_pallet_supported(pallet, pattern_of([[place(each(0, 200, 300), 0)]]), 1)
+}
+
+test "one gram keeps a hundred thousand tonnes on the edge of their runner" {
+  runners = region_of([Rectangle.at(200, 0, 9800, 10_000)])
+  pallet = Pallet { length: 10_000, width: 10_000, max_height: 10_000, runners }
+  heavy = place(0, 9700, Carton { ..novels, weight: 100_000_000 })
+  load = List.filled_by(1000, at => Block { pallet: 1, tier: at + 1, body: :carton(heavy) })
+  expect not is_on_runners(pallet, load)
+  expect is_on_runners(Pallet { ..pallet, weight: 1 }, load)
 }
 
 // Tries every direction that could be square to a line between two points of a small grid.

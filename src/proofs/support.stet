@@ -1,9 +1,9 @@
 // Finds the direction in which an unsupported carton can fall.
 part of support
 
-// Whether (a, b) is a direction in which no corner lies past the center.
-spec fn is_open(corners: [Offset], a: Int, b: Int) -> Bool {
-  (a != 0 or b != 0) and every corner in corners { a * corner.x + b * corner.y <= 0 }
+// Whether it's a direction in which no corner lies past the center.
+spec fn is_open(corners: [Offset], way: Direction) -> Bool {
+  (way.x != 0 or way.y != 0) and every corner in corners { not corner.is_toward(way) }
 }
 
 // Positive if `to` is counterclockwise from `from` (if `side` is 1) or clockwise (if it's -1).
