@@ -917,22 +917,64 @@ test "the outline around the runners cuts a corner, and comes before a pile's fa
   })
 }
 
-const inset_runners = """
-  pallet length=1200 width=1000 max-height=400
-  runner x=300 y=0 length=100 width=1000
-  runner x=800 y=0 length=100 width=1000
-  storage humidity=50
-  carton a length=400 width=400 height=200 weight=15 strength=400 books=10
-  pattern p
-  tier
-  place a x=0 y=100 columns=3 rows=2
-  """
+test "a last pallet gets the carton that keeps it on its runners, and says so" with scenarios {
+  text = """
+    pallet length=1200 width=1000 max-height=400
+    runner x=300 y=0 length=100 width=1000
+    runner x=800 y=0 length=100 width=1000
+    storage humidity=50
+    carton a length=400 width=400 height=200 weight=15 strength=400 books=10
+    pattern p
+    tier
+    place a x=0 y=100 columns=3 rows=2
+    """
+  expected = """
+    Pallet 1200 x 1000 mm, loaded to at most 400 mm.
+    At 50% humidity, cartons keep 100% of their strength. The safety factor is 1.
 
-test "a last pallet gets the carton that keeps it on its runners" with scenarios {
+    Pattern p: 2 tiers, 120 books
+      12 cartons, 400 mm high, 180 kg.
+      Tier 3 would make it 600 mm high, which is over the limit.
+      An order of 121 books takes 2 pallets, holding 140 books.
+      The last has 2 cartons in 1 tier: 20 books, 200 mm high, 30 kg.
+      Don't take any off: 1 carton would finish the order, but wouldn't be safe.
+
+      most loaded    tier  carries kg  effective kg  allowed kg  used
+      a at (0, 100)     1        15.0          15.0       400.0    4%
+
+    """
   with_tool(() => {
-    expect outcome(inset_runners, "--order 121").1.lines()[3..5] == [
-      "  An order of 121 books takes 2 pallets, holding 140 books.",
-      "  The last has 2 cartons in 1 tier: 20 books, 200 mm high, 30 kg.",
-    ]
+    expect run_command("- --order 121 --top 1", input: text) == CommandResult { stdout: expected }
+  })
+}
+
+test "cartons that keep a last pallet from crushing aren't to be taken off" with scenarios {
+  text = """
+    pallet length=1200 width=1000 max-height=1100
+    storage humidity=50
+    carton a length=420 width=310 height=220 weight=14 strength=49 books=30
+    pattern p
+    tier
+    place a x=180 y=35 columns=2 rows=3
+    tier
+    place a x=135 y=80 columns=3 rows=2 turned
+    """
+  expected = """
+    Pallet 1200 x 1000 mm, loaded to at most 1100 mm.
+    At 50% humidity, cartons keep 100% of their strength. The safety factor is 1.
+
+    Pattern p: 3 tiers, 540 books
+      18 cartons, 660 mm high, 252 kg.
+      Tier 4 would crush a at (180, 35) in tier 1: 66.679 kg effective, 49 kg allowed.
+      An order of 390 books takes 1 pallet, holding 480 books.
+      The last has 16 cartons in 3 tiers: 480 books, 660 mm high, 224 kg.
+      Don't take any off: 13 cartons would finish the order, but wouldn't be safe.
+
+      most loaded     tier  carries kg  effective kg  allowed kg  used
+      a at (180, 35)     1        27.4          46.0        49.0   94%
+
+    """
+  with_tool(() => {
+    expect run_command("- --order 390 --top 1", input: text) == CommandResult { stdout: expected }
   })
 }
