@@ -9,8 +9,9 @@ import ./support
 
 pub type Quantity = Int where 1 <= it <= 100_000_000
 
-// The last pallet's highest tier has just its first `on_top` cartons.
-pub data LastPallet { tiers: Size, on_top: Size, totals: Totals }
+// The last pallet's highest tier has just its first `on_top` cartons. `needed` is the fewest
+// cartons in all that would finish the order, and any others are there for safety.
+pub data LastPallet { tiers: Size, on_top: Size, totals: Totals, needed: Int }
 
 // `pallets` and `books` count the last pallet too.
 pub data Shipment { pallets: Int, books: Int, last: LastPallet }
@@ -89,6 +90,14 @@ pub fn fill(
     }
   }
 
+  // Its first `needed` cartons would finish the order, and one less wouldn't.
+  claim if result is some(sent) {
+    spec rest = ordered - (sent.pallets - 1) * full.sum(books_of)
+    spec needed = sent.last.needed
+    1 <= needed <= sent.last.totals.cartons <= full.size
+      and full[..needed - 1].sum(books_of) < rest <= full[..needed].sum(books_of)
+  }
+
   proof advice.cartons_add_up(pattern, tiers, 1)
   on_each = advice.add_up(pattern, tiers).books
   if on_each == 0 { return none }
@@ -104,6 +113,9 @@ pub fn fill(
     last.on_top,
   )
   proof advice.cartons_add_up(pattern.cut_short(last.tiers, last.on_top), last.tiers, 1)
+  proof first_cartons_add_up(pattern, tiers, last.tiers, last.needed_on_top())
+  proof first_cartons_add_up(pattern, tiers, last.tiers, last.needed_on_top() - 1)
+  proof first_cartons_add_up(pattern, tiers, last.tiers, last.on_top)
   Shipment { pallets: full_pallets + 1, books: full_pallets * on_each + last.totals.books, last }
 }
 
@@ -129,14 +141,20 @@ fn last_pallet(pallet: Pallet, storage: Storage, pattern: Pattern, books: Int) -
       or not advice.is_safe(pallet, storage, pattern.cut_short(result.tiers, fewer), result.tiers)
   }
 
-  (tiers, needed) = just_enough(pattern, books)
-  var on_top = needed
+  claim 1 <= result.needed_on_top() <= result.on_top
+    and books_up_to(pattern, result.tiers, result.needed_on_top() - 1)
+      < books
+      <= books_up_to(pattern, result.tiers, result.needed_on_top())
+
+  (tiers, fewest) = just_enough(pattern, books)
+  var on_top = fewest
   while on_top < pattern.tier_at(tiers - 1).placements.size
       and not advice.is_safe(pallet, storage, pattern.cut_short(tiers, on_top), tiers) {
     on_top += 1
   }
 
-  LastPallet { tiers, on_top, totals: advice.add_up(pattern.cut_short(tiers, on_top), tiers) }
+  totals = advice.add_up(pattern.cut_short(tiers, on_top), tiers)
+  LastPallet { tiers, on_top, totals, needed: totals.cartons - (on_top - fewest) }
 }
 
 // The fewest tiers that hold that many books, and the fewest cartons in the highest.

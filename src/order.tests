@@ -1,6 +1,7 @@
 import random
 import ./layout { Carton, Placement }
 import ./loads
+import ./report
 import ./samples { novels, pattern_of, place, placement_of, random_loaded_pallet, roomy_pallet }
 import ./stack { Stack }
 import ./statics
@@ -35,6 +36,7 @@ test "a partly filled tier counts as a tier, but weighs only what's in it" {
     tiers: 2,
     on_top: 1,
     totals: Totals { cartons: 3, books: 72, height: 400, weight: 30_000 },
+    needed: 3,
   }
 }
 
@@ -108,9 +110,10 @@ fn check_against_model(
   cartons = blocks.map(block => placement_of(block).carton)
   expect is_safe_model(pallet, storage, blocks)
 
-  var pallets = 1, laid: Size = 0, books = 0
+  var pallets = 1, laid: Size = 0, books = 0, extra = 0
   while books < ordered or not is_safe_model(pallet, storage, blocks[..laid]) {
     if laid == cartons.size { (pallets, laid) = (pallets + 1, 0) }
+    if books >= ordered { extra += 1 }
     books += cartons[laid].books
     laid += 1
   }
@@ -122,6 +125,11 @@ fn check_against_model(
   expect shipment.last.totals.books == cartons[..laid].sum(carton => Int(carton.books))
   expect shipment.last.totals.weight == cartons[..laid].sum(carton => Int(carton.weight))
   expect statics.can_stand(stack_of(pallet, blocks[..laid]), 0.0)
+  expect shipment.last.needed == laid - extra
+
+  found = advice.advise(pallet, storage, pattern)
+  lines = report.verdict(pattern, found, storage, 1, Order { books: ordered, shipment })
+  expect lines.count(line => line.contains("take any off")) == min(extra, 1)
 }
 
 test "an order is filled as if cartons were laid until there are enough, and it's safe" (

@@ -49,7 +49,8 @@ pub spec fn is_pile_line(line: Str, pallets: Int, blocks: [Block]) -> Bool {
 }
 
 // Whether the lines begin with an order's pallets and books, and the last pallet's cartons, tiers
-// and books, or else say that it can't be filled.
+// and books, or else say that it can't be filled. A warning follows if the last pallet has cartons
+// that it doesn't need, and otherwise the paragraph ends.
 pub spec fn begins_with_order(lines: [Text], books: Int, shipment: Shipment?) -> Bool {
   subject = "  An order of " + counted(books, "book")
   sent = shipment else return lines.size > 0 and lines[0] == subject + " can't be filled."
@@ -70,6 +71,15 @@ pub spec fn begins_with_order(lines: [Text], books: Int, shipment: Shipment?) ->
         + counted(sent.last.totals.books, "book")
         + ", "
     )
+    and if sent.last.totals.cartons > sent.last.needed {
+      lines.size > 2
+        and lines[2]
+          == "  Don't take any off: "
+            + counted(sent.last.needed, "carton")
+            + " would finish the order, but wouldn't be safe."
+    } else {
+      lines.size == 2 or lines[2] == ""
+    }
 }
 
 spec fn counted(count: Int, noun: [u8]) -> [u8] {

@@ -37,9 +37,23 @@ proof fn is_cut_from(pattern: Pattern, cut: Pattern, full_tiers: Size, tiers: Si
   claim 1 <= laid.size <= full.size
     and laid == full[..laid.size]
     and full[laid.size - 1].tier == tiers
+  claim laid.size == stack.cartons_in(pattern, Size(tiers - 1), 1).size + on_top
   claim advice.books_in(cut, tiers) == books_up_to(pattern, tiers, on_top)
   claim advice.height_of(cut, tiers) == advice.height_of(pattern, tiers)
 
   same_tiers_same_stack(pattern, cut, Size(tiers - 1))
   fewer_tiers_come_first(pattern, full_tiers, tiers)
 }
+
+proof fn first_cartons_add_up(pattern: Pattern, full_tiers: Size, tiers: Size, on_top: Int) {
+  require 1 <= tiers <= full_tiers and 0 <= on_top <= pattern.tier_at(tiers - 1).placements.size
+
+  spec count = stack.cartons_in(pattern, Size(tiers - 1), 1).size + on_top
+  spec full = stack.cartons_in(pattern, full_tiers, 1)
+  claim count <= full.size and full[..count].sum(books_of) == books_up_to(pattern, tiers, on_top)
+
+  fewer_tiers_come_first(pattern, full_tiers, tiers)
+  advice.cartons_add_up(pattern, Size(tiers - 1), 1)
+}
+
+spec fn LastPallet.needed_on_top(self) -> Int { @on_top - (@totals.cartons - @needed) }
