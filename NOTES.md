@@ -1,9 +1,7 @@
 # Notes
 
 ## Open questions
-- **Should the report say when an order's last pallet has extra cartons for safety?** The ticket asks for
-  just enough cartons, but a partly filled tier can tip or crush a stack that the whole tier balances.
-  Rule 3 comes first, so more cartons are then sent. The two lines count them, and don't say why.
+None.
 
 ## Rules that must always hold
 1. Cartons that overlap within a tier are refused.
@@ -22,6 +20,7 @@
 11. An order's pallets never hold fewer books than were ordered.
 12. The books that an order's pallets are said to hold are the exact sum over their cartons.
 13. No recommended stack, and no order's last pallet, tips its pallet off its runners.
+14. The report says so whenever a last pallet has extra cartons for safety, and never otherwise.
 
 ## Other rules
 - A carton's center of weight is its geometric center.

@@ -42,6 +42,10 @@ lines. If its recommended tiers hold no books, one line says that the order can'
       An order of 5,000 books takes 3 pallets, holding 5,024 books.
       The last has 17 cartons in 2 tiers: 544 books, 440 mm high, 246.5 kg.
 
+If the last pallet needs more cartons to be safe than to finish the order, a third line says so.
+
+      Don't take any off: 13 cartons would finish the order, but wouldn't be safe.
+
 It exits with 0 if every pattern gives a stack, 1 if a pattern fails, 2 if the plan or the command
 line is refused, and 3 if the report couldn't be written. If the reader of a pipe goes away, as `head`
 does, it ends quietly with 141.
@@ -169,6 +173,8 @@ Orders:
   are theirs. Once they're all laid, it's within the pallet's limits, it doesn't tip the pallet, and no
   carton's effective load is above its allowed load. With any fewer cartons, the order would be short or
   that stack turned down.
+- The report says not to take any off if fewer of those cartons would finish the order, and only then. The
+  number that it gives is the fewest that would.
 
 The report:
 - Each pattern gets a heading, which says that it fails or gives its recommended tiers and the exact sum
@@ -198,4 +204,4 @@ they're right:
   report the same.
 - How the rest of the report is printed: both tables, the line on one more tier, a full pallet's carton count,
   and every height and weight. Printing is proved just for each pattern's heading, a pile's size and books,
-  and an order's counts of pallets, cartons, tiers and books.
+  an order's counts of pallets, cartons, tiers and books, and its line on taking none off.

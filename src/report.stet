@@ -179,10 +179,16 @@ fn order_lines(ordered: Order?) -> List<Text> {
   totals = shipment.last.totals
   cartons = totals.cartons.with_noun("carton", "cartons")
   tiers = shipment.last.tiers.with_noun("tier", "tiers")
-  [
+  var lines: List<Text> = [
     "  {subject} takes {pallets}, holding {shipment.books.with_noun("book", "books")}.",
     "  The last has {cartons} in {tiers}: {totals.books.with_noun("book", "books")}, {totals.height} mm high, {exact_kg(totals.weight)}.",
   ]
+  if totals.cartons > shipment.last.needed {
+    needed = shipment.last.needed.with_noun("carton", "cartons")
+    lines.push("  Don't take any off: {needed} would finish the order, but wouldn't be safe.")
+  }
+
+  lines
 }
 
 fn overload(load: Load, storage: Storage) -> Text {
@@ -190,6 +196,8 @@ fn overload(load: Load, storage: Storage) -> Text {
 }
 
 fn most_loaded(loads: [Load], storage: Storage, listed: Int) -> List<Text> {
+  claim result.is_empty() or result[0] == ""
+
   ranked =
     loads.filter(load => load.effective > 0).sorted_by(load => -advice.share_used(storage, load))
   if ranked.is_empty() { return [] }

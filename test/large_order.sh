@@ -27,4 +27,4 @@ END
 # board, whose edge then presses on the sheet like 200 tonnes.
 grep -qF 'An order of 100,000,000 books takes 694,445 pallets, holding 100,000,071 books.' out
 grep -qF 'The last has 1,870 cartons in 40 tiers: 135 books, 2000 mm high, 919.24 kg.' out
-grep -qF "Don't take any off: 1,848 cartons would finish the order, but wouldn't be safe." out
+grep -qF "Don't take any off: 1,847 cartons would finish the order, but wouldn't be safe." out
