@@ -978,3 +978,21 @@ test "cartons that keep a last pallet from crushing aren't to be taken off" with
     expect run_command("- --order 390 --top 1", input: text) == CommandResult { stdout: expected }
   })
 }
+
+test "a line that's hidden behind a comment and a lone CR refuses the plan" with scenarios {
+  text = """
+    pallet length=1200 width=1000 max-height=600
+    # deck\rboard x=0 y=0 length=1200 width=100
+    storage humidity=50
+    carton a length=400 width=300 height=200 weight=10 strength=100 books=10
+    pattern p
+    tier
+    place a x=0 y=0
+    """
+  with_tool(() => {
+    expect run_command("-", input: text) == CommandResult {
+      exit_code: 2,
+      stderr: "pallet: line 2: the line has a stray CR (carriage return), with more text after it\n",
+    }
+  })
+}
