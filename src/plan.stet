@@ -55,6 +55,11 @@ pub fn parse(text: Str) -> Plan {
     fails
   }
 
+  // A plan that's accepted looks the same whether or not a lone CR is shown as the end of a line.
+  claim if succeeds {
+    every line in text.trim_prefix("\u{feff}").lines() { not wording.may_look_split(line) }
+  }
+
   var draft = Draft {}
   lines = text.trim_prefix("\u{feff}").lines()
   for index, line in lines {

@@ -1,3 +1,4 @@
+import random
 import ./samples { novels, place }
 
 const heading = """
@@ -34,6 +35,32 @@ test "lays a grid of turned cartons with gaps" {
 test "reads a file that was saved on Windows" {
   text = heading + "pattern a\ntier\nplace novels x=0 y=0\n"
   expect parse("\u{feff}" + text.replace("\n", "\r\n")) == parse(text)
+}
+
+test "a CR is refused if it has text after it on its line, and otherwise changes nothing" (
+  seed: u32,
+) {
+  var rng = random.new(seed)
+  plain = heading + "# a comment\n\npattern a  # another\ntier \t\n  place novels x=0 y=0 "
+  var lines = plain.lines().map(line => "{line}")
+  at = rng.below(lines.size)
+  column = rng.between(max(lines[at].size - each(2, 100), 0), lines[at].size)
+  has_text_after = not lines[at][column..].is_blank()
+  lines[at].insert(column, each("\r", "\r\r", "\r \r"))
+
+  text = lines.join(each("\n", "\r\n"))
+  if has_text_after {
+    expect parse(text) fails Refusal { line: some(line), message }
+      and line == at + 1
+      and message.contains("stray CR")
+  } else {
+    expect parse(text) == parse(plain)
+  }
+}
+
+test "a plan whose lines all end with a lone CR is refused at its first" {
+  expect parse((heading + one_carton).replace("\n", "\r")) fails Refusal { line: some(1), message }
+    and message.contains("stray CR")
 }
 
 test "refuses cartons that overlap, or differ in height, within a tier" {

@@ -274,6 +274,13 @@ pub spec fn reading_of(lines: [[u8]]) -> Reading? {
   (try reading_of(lines[..lines.size - 1])).with_line(words_in(line))
 }
 
+// Whether an editor that starts a new line at each CR would show any of it on a later line.
+pub spec fn may_look_split(line: [u8]) -> Bool {
+  any at in 0..line.size, later in at + 1..line.size {
+    line[at] == '\r' and not line[later].is_space()
+  }
+}
+
 // A byte order mark at the start isn't part of the first line.
 pub spec fn reading_of_text(text: Str) -> Reading? {
   reading_of(text.trim_prefix("\u{feff}").lines())
