@@ -1,7 +1,9 @@
 # Notes
 
 ## Open questions
-None.
+- **Should other characters that an editor may show as a line break be refused too?** A form feed, a vertical
+  tab, U+0085, U+2028 or U+2029 in a comment could hide a line as a lone CR would. The ticket names only CR,
+  so the rest of such a comment is still ignored.
 
 ## Rules that must always hold
 1. Cartons that overlap within a tier are refused.
@@ -43,7 +45,7 @@ None.
 - A board or a runner is refused above the `pallet` line. Of two that overlap, the later line is named.
 - A pallet's `weight` is at least a gram, like any other. Without a pile, it and the runners change no load.
 - No plan is refused for its size.
-- A line ends with LF or CR LF. A lone CR doesn't end it, even in a comment.
+- The white space that may follow a CR on its line is what separates words: spaces, tabs, form feeds and CRs.
 - One mistake, such as an overlap, refuses the whole plan. A failed pattern doesn't stop the others.
 - A carton's own weight doesn't count against its strength.
 - Loads are rounded to the nearest gram and allowed loads down to one. A load equal to the allowed

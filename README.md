@@ -55,6 +55,9 @@ does, it ends quietly with 141.
 Lengths are whole millimeters, up to 10,000. Weights are kilograms, to the gram and up to 100,000.
 Names are one word, `#` starts a comment, and indenting is optional.
 
+A line ends with LF or CR LF. A plan is refused if anything but white space follows a CR on the same line,
+even in a comment, since an editor may show that as two lines. Lines are numbered by their LFs.
+
     pallet length=1200 width=1000 max-height=1800 max-load=1200
     storage humidity=80 safety=1.5
     carton novels length=400 width=300 height=220 weight=14.5 strength=210 books=32
@@ -133,8 +136,8 @@ The plan:
 - A plan that's accepted has the pallet, boards, runners, storage and pile that its lines give, and each
   tier has just the cartons that its `place` lines lay, with their sizes, weights, strengths and books,
   turned or not. Its boards and runners lie within the pallet.
-- A plan is refused if two boards, two runners or two cartons of a tier overlap. A refused plan gets no
-  report, and exits with 2.
+- A plan is refused if two boards, two runners or two cartons of a tier overlap, or if anything but white
+  space follows a CR on its line. A refused plan gets no report, and exits with 2.
 
 Supports:
 - A pattern fails as unsupported if a carton's center isn't strictly inside its supports, and only then.

@@ -64,6 +64,14 @@ pub fn parse(text: Str) -> Plan {
   lines = text.trim_prefix("\u{feff}").lines()
   for index, line in lines {
     invariant wording.reading_of(lines[..index]) is some(reading) and draft.agrees_with(reading)
+    invariant every done in lines[..index] { not wording.may_look_split(done) }
+
+    if has_stray_cr(line) {
+      fail Refusal {
+        line: index + 1,
+        message: "the line has a stray CR (carriage return), with more text after it",
+      }
+    }
 
     draft.read(Entry.of(line) else continue, index + 1) catch mistake {
       fail Refusal { line: index + 1, message: mistake.message }
@@ -84,6 +92,13 @@ pub fn parse(text: Str) -> Plan {
   }
 
   Plan { pallet, storage, patterns: draft.patterns.map(pattern => pattern.finished()) }
+}
+
+fn has_stray_cr(line: [u8]) -> Bool {
+  claim result == wording.may_look_split(line)
+
+  first = line.find('\r') else return false
+  line[first + 1..].any(byte => not byte.is_space())
 }
 
 fn Draft.read(edit self, take entry: Entry, line: Int) {
