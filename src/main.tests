@@ -996,3 +996,49 @@ test "a line that's hidden behind a comment and a lone CR refuses the plan" with
     }
   })
 }
+
+test "a stack that only just tips isn't blamed on a carton that's flat on the deck" with scenarios {
+  text = """
+    pallet length=1200 width=1000 max-height=300
+    storage humidity=50
+    carton empty length=400 width=360 height=100 weight=0.05 strength=2000 books=0
+    carton a length=320 width=230 height=100 weight=25 strength=2000 books=2
+    carton b length=560 width=250 height=100 weight=25 strength=2000 books=4
+    pattern p
+    tier
+    place b x=590 y=330 turned
+    place b x=200 y=20
+    place a x=-80 y=250 turned
+    place empty x=230 y=450 turned
+    place empty x=900 y=-100
+    place b x=1000 y=670 turned
+    place a x=-30 y=800 turned
+    tier
+    place a x=740 y=600
+    place empty x=220 y=0
+    place empty x=150 y=530 turned
+    place a x=670 y=-40
+    place a x=-100 y=260 turned
+    tier
+    place a x=320 y=710 turned
+    place empty x=110 y=110 turned
+    place b x=640 y=690
+    place b x=470 y=40
+    place empty x=-90 y=550
+    """
+  expected = """
+    Pallet 1200 x 1000 mm, loaded to at most 300 mm.
+    At 50% humidity, cartons keep 100% of their strength. The safety factor is 1.
+
+    Pattern p: 2 tiers, 22 books
+      12 cartons, 200 mm high, 200.2 kg.
+      Tier 3 would tip over empty at (150, 530) in tier 2.
+
+      most loaded       tier  carries kg  effective kg  allowed kg  used
+      b at (1000, 670)     1        11.3         240.4      2000.0   13%
+
+    """
+  with_tool(() => {
+    expect run_command("- --top 1", input: text) == CommandResult { stdout: expected }
+  })
+}
