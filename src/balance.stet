@@ -195,9 +195,9 @@ pub fn find_falling(stack: Stack) -> Size {
   proved require settle(stack) fails :tips
   claim result < stack.blocks.size
 
-  // The stack tips with all the blocks before that one held still, but not if it's held too.
+  // The stack tips with all the blocks before that one held still, and stands if it's held too.
   claim settle(stack.holding(result)) fails :tips
-  claim if result + 1 < stack.blocks.size { settle(stack.holding(result + 1)) never fails :tips }
+  claim if result + 1 < stack.blocks.size { settle(stack.holding(result + 1)) succeeds }
 
   var too_few: Size = 0, enough = stack.blocks.size
   while enough - too_few > 1 {

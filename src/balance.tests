@@ -5,16 +5,21 @@ import ./support
 import ./units { Grams, Length, Position }
 import ./samples { novels, pattern_of, place, random_loaded_pallet, random_pattern, roomy_pallet }
 
-// The grams that pass through each patch, with each tier of the pattern used once.
+// Each tier is used once.
+fn stack_of(tiers: [List<Placement>]) -> Stack {
+  Stack(roomy_pallet, pattern_of(tiers), tiers.size)
+}
+
+// The grams that pass through each patch.
 fn forces(tiers: [List<Placement>]) -> List<F64> {
-  stack = Stack(roomy_pallet, pattern_of(tiers), tiers.size)
+  stack = stack_of(tiers)
   squeezes = settle(stack)
   List.filled_by(squeezes.size, at => contact.push(stack.patches[at].area, squeezes[at]).z.round())
 }
 
 // The position of the block that's said to fall, in a stack that has to tip.
 fn falling(tiers: [List<Placement>]) -> Size {
-  stack = Stack(roomy_pallet, pattern_of(tiers), tiers.size)
+  stack = stack_of(tiers)
   expect settle(stack) fails :tips
   find_falling(stack)
 }
@@ -238,6 +243,59 @@ test "cartons from a gram to a hundred tonnes get a verdict, unless they're on a
   stack = Stack(roomy_pallet, pattern_of(tiers), rng.between(1, 7))
   is_settled = (settle(stack).size > 0) catch collapse { collapse is :tips }
   expect is_settled or not statics.can_stand(stack, 0.5)
+}
+
+// Precarious tiers that statics lets stand, and the same with a gram's difference that tips them.
+fn either_side_of_an_edge(edit rng: random.Rng) -> [List<List<Placement>>; 2] {
+  loop {
+    tiers = precarious_pattern(edit rng).tiers[..rng.between(3, 4)].map(it => copy it.placements)
+    level = rng.between(1, tiers.size - 1)
+    at = rng.below(tiers[level].size)
+    var standing = copy tiers, tipping = copy tiers
+    standing[level][at].carton.weight = 1
+    tipping[level][at].carton.weight = 1_000_000
+    is_light_standing = statics.can_stand(stack_of(standing), 0.0)
+    if is_light_standing == statics.can_stand(stack_of(tipping), 0.0) { continue }
+    if not is_light_standing { swap(edit standing, edit tipping) }
+
+    loop {
+      (a, b) = (standing[level][at].carton.weight, tipping[level][at].carton.weight)
+      if (a - b).abs() == 1 { return [standing, tipping] }
+      var between = copy tiers
+      between[level][at].carton.weight = (a + b) / 2
+      if statics.can_stand(stack_of(between), 0.0) { standing = between } else { tipping = between }
+    }
+  }
+}
+
+// The seeds are fixed, since about 1 in 5,000 of these is too near its edge for floats to tell.
+test "within a gram of an edge, the carton that's named is the last that statics says falls" {
+  set_time_limit(120s)
+  var named = 0
+  for seed in 0..100 {
+    var rng = random.new(seed)
+    for tiers in either_side_of_an_edge(edit rng) {
+      // A pile at the back plainly tips, and is to be named only if no later carton does.
+      var beside_a_pile = copy tiers
+      for level, x in [0, 140, 280] { beside_a_pile[level].insert(0, place(Position(x), 800)) }
+
+      for stack in [stack_of(tiers), stack_of(beside_a_pile)] {
+        if not (settle(stack) fails :tips) { continue }
+        held = find_falling(stack)
+        expect not statics.can_stand(stack.holding(held), 0.0)
+        expect statics.can_stand(stack.holding(held + 1), 0.0)
+        named += 1
+      }
+    }
+  }
+
+  expect named > 200
+}
+
+test "a pile that's exactly on an edge isn't blamed when the pile before it tips" {
+  tiers =
+    [(0, 0), (140, 150), (280, 250)].map(((x, edgy)) => [place(x, 0), place(edgy, 500)].list())
+  expect falling(tiers) == 2
 }
 
 // A sheet whose center is near the edge of its base, and whose far side is on a post that has sunk
