@@ -57,7 +57,8 @@
 - If several cartons would crush, the one that's named is the first by that ranking. A carton that's
   allowed no load at all comes before any other.
 - The carton that's said to tip is one that goes over even if all the cartons before it, from the bottom
-  up and in the plan's order, are held still. If several would, it's the last of them.
+  up and in the plan's order, are held still. If several would, it's the last of them. One that's exactly
+  on an edge doesn't go over, but one that's too near to its edge for floats to tell which side is taken to.
 - An order takes the fewest pallets that hold it, and all but the last have the recommended tiers. It
   can't be filled if those hold no books. A pattern that fails gets no line about it.
 - The last pallet has the fewest cartons, laid in the plan's order, that finish the order and are safe on

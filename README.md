@@ -163,8 +163,8 @@ The recommended stack:
 - A stack or a pile is only turned down if it passes a limit, overloads a carton, tips its pallet or leaves
   an upper pallet unsupported, or if the solver says that it tips or gives up. The solver only gives up
   after 200 steps, when it can find no next step, or when a load is too large to count.
-- When a carton is said to tip, the stack still tips if all the cartons before it are held still, but not
-  if that one is held too.
+- When a carton is said to tip, the solver finds a balance with it and all the cartons before it held still.
+  With just those before it held, it finds that the stack tips, or else gives up on two kinds of springs.
 
 Orders:
 - An order's pallets never hold fewer books than were ordered. Their stated books, and the last one's, are
@@ -200,7 +200,8 @@ they're right:
   carton's bottom: against cases solved by hand, against the laws of rigid blocks and the definition
   above on random stacks and piles, and for lost weight and supports that pull.
 - Which cartons are listed as most loaded, and which one is said to crush.
-- How cartons are held still, and so that the one said to tip really falls.
+- How cartons are held still, and that the one said to tip really falls: against statics, on stacks that are
+  within a gram of an edge. Within about 0.0001 mm of its edge, a carton can be taken to be on the wrong side.
 - That a plan with no mistake is accepted, that mistakes such as a misspelled word or a pile with no
   pallet weight are refused, and the messages for them.
 - That `--order` is read as it's typed and refused outside its range, and that it leaves the rest of the

@@ -2,7 +2,7 @@
 // tilt, and the stack comes to rest where its energy is lowest. That energy is convex, so Newton's
 // method with a line search finds the lowest point, unless there's none because something tips.
 import vectors { Vec3, vec3 }
-import ./contact { Plane, Point, Push, Springs }
+import ./contact { Bed, Plane, Point, Push, Springs }
 import ./skyline
 import ./stack { Patch, Stack }
 
@@ -19,9 +19,9 @@ const max_steps = 200
 //
 // The squeezes are kept in place of the cartons' positions. High in a leaning stack, they're tiny
 // differences between large movements, and would be lost to rounding.
-pub fn settle(stack: Stack) -> List<Plane> {
+pub fn settle(stack: Stack, bed: Bed = :even) -> List<Plane> {
   claim if succeeds {
-    result.size == stack.patches.size and is_balanced(stack, result)
+    result.size == stack.patches.size and is_balanced(stack, bed, result)
   }
 
   // It only says that a stack tips once it has found a way for it to fall.
@@ -36,25 +36,25 @@ pub fn settle(stack: Stack) -> List<Plane> {
 
   var squeezes = List.filled(stack.patches.size, Vec3.zero<F64>())
   for _ in 0..max_steps {
-    if is_balanced(stack, squeezes) { return squeezes }
+    if is_balanced(stack, bed, squeezes) { return squeezes }
 
-    moves = newton_step(stack, squeezes) else break
+    moves = newton_step(stack, bed, squeezes) else break
     changes = squeezes_from(stack, moves)
     if shows_tipping(stack, moves, changes) { fail Collapse.tips }
-    squeezes = advanced(squeezes, changes, step_length(stack, squeezes, moves, changes))
+    squeezes = advanced(squeezes, changes, step_length(stack, bed, squeezes, moves, changes))
   }
 
   fail Collapse.unsettled
 }
 
 // Whether the forces and moments on every block cancel out.
-pub fn is_balanced(stack: Stack, squeezes: [Plane]) -> Bool {
+pub fn is_balanced(stack: Stack, bed: Bed, squeezes: [Plane]) -> Bool {
   var passed_down = List.filled(stack.blocks.size, 0.0)
   for at, patch in stack.patches {
-    passed_down[patch.upper] += contact.push(patch.area, squeezes[at]).z
+    passed_down[patch.upper] += contact.push(patch.area, squeezes[at], bed).z
   }
 
-  for at, left_over in unbalanced_pushes(stack, squeezes) {
+  for at, left_over in unbalanced_pushes(stack, bed, squeezes) {
     outline = stack.blocks[at].footprint()
     size = F64(max(outline.right - outline.left, outline.back - outline.front))
     error = left_over.z.abs() + left_over.xy().length() / size
@@ -65,10 +65,10 @@ pub fn is_balanced(stack: Stack, squeezes: [Plane]) -> Bool {
 }
 
 // The net downward push on each block, around its center.
-fn unbalanced_pushes(stack: Stack, squeezes: [Plane]) -> List<Push> {
+fn unbalanced_pushes(stack: Stack, bed: Bed, squeezes: [Plane]) -> List<Push> {
   var pushes = stack.blocks.map(block => vec3(0.0, 0.0, F64(block.weight())))
   for at, patch in stack.patches {
-    push = contact.push(patch.area, squeezes[at])
+    push = contact.push(patch.area, squeezes[at], bed)
     pushes[patch.upper] -= contact.push_from(push, offset(stack, patch.upper, patch))
     if patch.lower is some(lower) {
       pushes[lower] += contact.push_from(push, offset(stack, lower, patch))
@@ -103,10 +103,10 @@ fn advanced(squeezes: [Plane], changes: [Plane], length: F64) -> List<Plane> {
 // A carton that has lifted off leaves the equations with no answer, and then parted springs keep a
 // trace of their stiffness. That only steers the search, and has no part in the balance. It's a
 // last resort, since even a trace of a whole patch can be far stiffer than a sliver that touches.
-fn newton_step(stack: Stack, squeezes: [Plane]) -> List<Plane>? {
-  pushes = unbalanced_pushes(stack, squeezes).flat_map(push => [push.x, push.y, push.z])
+fn newton_step(stack: Stack, bed: Bed, squeezes: [Plane]) -> List<Plane>? {
+  pushes = unbalanced_pushes(stack, bed, squeezes).flat_map(push => [push.x, push.y, push.z])
   for trace in [0.0, 1e-12, 1e-9, 1e-6, 1e-3] {
-    moves = stiffness(stack, squeezes, trace).solve(copy pushes) else continue
+    moves = stiffness(stack, bed, squeezes, trace).solve(copy pushes) else continue
     return moves.chunks(3).map(move => vec3(move[0], move[1], move[2]))
   }
 
@@ -114,7 +114,7 @@ fn newton_step(stack: Stack, squeezes: [Plane]) -> List<Plane>? {
 }
 
 // Each block has three rows and columns, for the three parts of its Plane.
-fn stiffness(stack: Stack, squeezes: [Plane], trace: F64) -> skyline.Matrix {
+fn stiffness(stack: Stack, bed: Bed, squeezes: [Plane], trace: F64) -> skyline.Matrix {
   var first_touched = List.filled_by(stack.blocks.size, block => Size(block))
   for patch in stack.patches {
     if patch.lower is some(lower) {
@@ -124,7 +124,7 @@ fn stiffness(stack: Stack, squeezes: [Plane], trace: F64) -> skyline.Matrix {
 
   var matrix = skyline.Matrix(first_touched.flat_map(block => [Size(3 * block); 3]))
   for at, patch in stack.patches {
-    (touching, whole) = (Springs.touching(patch.area, squeezes[at]), Springs.whole(patch.area))
+    (touching, whole) = (Springs.touching(patch.area, squeezes[at], bed), Springs.whole(patch.area))
     var sides = [(patch.upper, 1.0)].list()
     if patch.lower is some(lower) { sides.push((lower, -1.0)) }
 
@@ -147,11 +147,11 @@ fn stiffness(stack: Stack, squeezes: [Plane], trace: F64) -> skyline.Matrix {
 }
 
 // How much of a step to take: all of it, or about as far as the energy keeps falling.
-fn step_length(stack: Stack, squeezes: [Plane], moves: [Plane], changes: [Plane]) -> F64 {
-  nearly_flat = 0.1 * rate_of_descent(stack, squeezes, moves)
+fn step_length(stack: Stack, bed: Bed, squeezes: [Plane], moves: [Plane], changes: [Plane]) -> F64 {
+  nearly_flat = 0.1 * rate_of_descent(stack, bed, squeezes, moves)
   var short = 0.0, long = 1.0, length = 1.0
   for _ in 0..80 {
-    rate = rate_of_descent(stack, advanced(squeezes, changes, length), moves)
+    rate = rate_of_descent(stack, bed, advanced(squeezes, changes, length), moves)
     if rate.abs() <= nearly_flat or (rate > 0.0 and length == 1.0) { break }
     if rate > 0.0 { short = length } else { long = length }
     length = (short + long) / 2.0
@@ -160,9 +160,9 @@ fn step_length(stack: Stack, squeezes: [Plane], moves: [Plane], changes: [Plane]
   length
 }
 
-fn rate_of_descent(stack: Stack, squeezes: [Plane], moves: [Plane]) -> F64 {
+fn rate_of_descent(stack: Stack, bed: Bed, squeezes: [Plane], moves: [Plane]) -> F64 {
   var rate = 0.0
-  for at, push in unbalanced_pushes(stack, squeezes) { rate += push.dot(moves[at]) }
+  for at, push in unbalanced_pushes(stack, bed, squeezes) { rate += push.dot(moves[at]) }
   rate
 }
 
@@ -195,22 +195,29 @@ pub fn find_falling(stack: Stack) -> Size {
   proved require settle(stack) fails :tips
   claim result < stack.blocks.size
 
-  // The stack tips with all the blocks before that one held still, and stands if it's held too.
-  claim settle(stack.holding(result)) fails :tips
-  claim if result + 1 < stack.blocks.size { settle(stack.holding(result + 1)) succeeds }
+  // The stack stands with that block and all before it held still, but not if it's let go.
+  claim not is_shown_to_stand(stack.holding(result))
+  claim if result + 1 < stack.blocks.size { is_shown_to_stand(stack.holding(result + 1)) }
 
   var too_few: Size = 0, enough = stack.blocks.size
   while enough - too_few > 1 {
     held = (too_few + enough) / 2
-    if is_tipping(stack.holding(held)) { too_few = held } else { enough = held }
+    if is_shown_to_stand(stack.holding(held)) { enough = held } else { too_few = held }
   }
 
   too_few
 }
 
-fn is_tipping(stack: Stack) -> Bool {
-  claim result == (settle(stack) fails :tips)
+// An even bed can leave a stack unsettled on either side of an edge, so corners then decide.
+fn is_shown_to_stand(stack: Stack) -> Bool {
+  claim result
+    == (settle(stack) succeeds
+      or (settle(stack) fails :unsettled and settle(stack, :corners) succeeds))
 
-  _ = settle(stack) catch collapse { return collapse is :tips }
-  false
+  _ = settle(stack) catch collapse {
+    if collapse is :tips { return false }
+    settle(stack, :corners) catch _ { return false }
+  }
+
+  true
 }

@@ -328,9 +328,9 @@ test "the check of the balance refuses a force or a moment that's off by a milli
   stack = Stack(roomy_pallet, pattern_of([[place(0, 0)]]), 2)
   pressure = 10_000.0 / (400.0 * 300.0)
   var squeezes = [vec3(0.0, 0.0, 2.0 * pressure), vec3(0.0, 0.0, pressure)]
-  expect is_balanced(stack, squeezes)
+  expect is_balanced(stack, :even, squeezes)
 
   error = each(vec3(0.0, 0.0, 1.0), vec3(0.01, 0.0, 0.0), vec3(0.0, 0.01, 0.0))
   squeezes[each(0, 1)] += error.scale(pressure * each(1e-6, -1e-6, F64.nan()))
-  expect not is_balanced(stack, squeezes)
+  expect not is_balanced(stack, :even, squeezes)
 }

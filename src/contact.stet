@@ -12,6 +12,11 @@ pub type Plane = Vec3<F64>
 // Pressure summed around some origin: its moments along x and y, and in z the total force.
 pub type Push = Vec3<F64>
 
+// Where a patch has its springs. Loads come from an even bed. Springs at just the corners give the
+// wrong loads, but hold up the same stacks, and also those that are exactly on an edge. They're far
+// easier to solve near an edge, since no contact thins to a sliver.
+pub type Bed = even | corners
+
 pub fn center(area: Rectangle) -> Point {
   vec2(F64(area.left + area.right), F64(area.front + area.back)).scale(0.5)
 }
@@ -45,6 +50,10 @@ pub fn peak_pressure(patch: Rectangle, squeeze: Plane) -> F64 {
 // The push that a region of springs gives for one unit of each part of a Plane.
 pub type Springs { per_x: Push, per_y: Push, per_z: Push }
 
+fn Springs.empty() -> Springs {
+  Springs { per_x: Vec3.zero(), per_y: Vec3.zero(), per_z: Vec3.zero() }
+}
+
 pub fn Springs.whole(patch: Rectangle) -> Springs {
   area = F64(patch.area())
   Springs {
@@ -55,7 +64,9 @@ pub fn Springs.whole(patch: Rectangle) -> Springs {
 }
 
 // The springs in the part of the patch that's still touching.
-pub fn Springs.touching(patch: Rectangle, squeeze: Plane) -> Springs {
+pub fn Springs.touching(patch: Rectangle, squeeze: Plane, bed: Bed = :even) -> Springs {
+  if bed is :corners { return Springs.at_corners(patch, squeeze) }
+
   points = corners(patch)
   if points.all(point => value_at(squeeze, point) >= 0.0) { return Springs.whole(patch) }
 
@@ -69,9 +80,18 @@ pub fn Springs.touching(patch: Rectangle, squeeze: Plane) -> Springs {
     }
   }
 
-  var springs = Springs { per_x: Vec3.zero(), per_y: Vec3.zero(), per_z: Vec3.zero() }
+  var springs = Springs.empty()
   for at in 2..outline.size {
     springs.add_triangle(outline[0], outline[at - 1], outline[at])
+  }
+
+  springs
+}
+
+fn Springs.at_corners(patch: Rectangle, squeeze: Plane) -> Springs {
+  var springs = Springs.empty()
+  for corner in corners(patch) {
+    if value_at(squeeze, corner) >= 0.0 { springs.add(corner, F64(patch.area()) / 4.0) }
   }
 
   springs
@@ -80,19 +100,21 @@ pub fn Springs.touching(patch: Rectangle, squeeze: Plane) -> Springs {
 // Three springs at the middles of its sides act exactly as a whole triangle of them does.
 fn Springs.add_triangle(edit self, a: Point, b: Point, c: Point) {
   third_of_area = (b - a).cross(c - a) / 6.0
-  for doubled in [a + b, b + c, c + a] {
-    middle = doubled.scale(0.5)
-    push = Vec3.of(middle, 1.0).scale(third_of_area)
-    @per_x += push.scale(middle.x)
-    @per_y += push.scale(middle.y)
-    @per_z += push
-  }
+  for doubled in [a + b, b + c, c + a] { @add(doubled.scale(0.5), third_of_area) }
+}
+
+// Adds one spring that's as stiff as that area of an even bed.
+fn Springs.add(edit self, point: Point, area: F64) {
+  push = Vec3.of(point, 1.0).scale(area)
+  @per_x += push.scale(point.x)
+  @per_y += push.scale(point.y)
+  @per_z += push
 }
 
 pub fn Springs.push(self, squeeze: Plane) -> Push {
   @per_x.scale(squeeze.x) + @per_y.scale(squeeze.y) + @per_z.scale(squeeze.z)
 }
 
-pub fn push(patch: Rectangle, squeeze: Plane) -> Push {
-  Springs.touching(patch, squeeze).push(squeeze)
+pub fn push(patch: Rectangle, squeeze: Plane, bed: Bed = :even) -> Push {
+  Springs.touching(patch, squeeze, bed).push(squeeze)
 }
