@@ -1042,3 +1042,40 @@ test "a stack that only just tips isn't blamed on a carton that's flat on the de
     expect run_command("- --top 1", input: text) == CommandResult { stdout: expected }
   })
 }
+
+test "the tables round halves up, in a plan that's saved with CR LF" with scenarios {
+  text = """
+    pallet length=1200 width=1000 max-height=400
+    # Two tiers fit.
+    storage humidity=50
+    carton a length=400 width=300 height=200 weight=14.35 strength=100.05 books=10
+    carton b length=400 width=300 height=200 weight=14.25 strength=100.049 books=10
+    pattern p
+    tier
+    place a x=0 y=0
+    place b x=400 y=0
+    """
+  expected = """
+    Pallet 1200 x 1000 mm, loaded to at most 400 mm.
+    At 50% humidity, cartons keep 100% of their strength. The safety factor is 1.
+
+    Pattern p: 2 tiers, 40 books
+      4 cartons, 400 mm high, 57.2 kg.
+      Tier 3 would make it 600 mm high, which is over the limit.
+
+      most loaded    tier  carries kg  effective kg  allowed kg  used
+      a at (0, 0)       1        14.4          14.4       100.1   15%
+      b at (400, 0)     1        14.3          14.3       100.0   15%
+
+      load path      tier  carries kg  passes kg  onto
+      a at (0, 0)       2         0.0       14.4  a at (0, 0)
+      b at (400, 0)     2         0.0       14.3  b at (400, 0)
+      a at (0, 0)       1        14.4       28.7  the pallet
+      b at (400, 0)     1        14.3       28.5  the pallet
+
+    """
+  with_tool(() => {
+    expect run_command("- --paths", input: text.replace("\n", "\r\n"))
+      == CommandResult { stdout: expected }
+  })
+}

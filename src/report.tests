@@ -107,6 +107,20 @@ test "a carton is listed if it's pressed hard, even by less than half a gram" {
     == four.map(carton => "{carton} 1 0.0 30.0 100.0 30%")
 }
 
+type Tenths = Int where 0 <= it <= 400_000
+
+test "every kg column is rounded to the nearest tenth, with a half going up" (tenths: Tenths) {
+  (grams_over, rounded) = each((49, tenths), (50, tenths + 1), (51, tenths + 1))
+  (grams, kg) = (100 * tenths + grams_over, "{rounded / 10}.{rounded % 10}")
+  column = pattern_of([[place(0, 0, Carton { ..novels, weight: grams, strength: grams })]])
+  :stack(best) = advice.advise(Pallet { ..roomy_pallet, max_height: 400 }, dry, column)
+    else panic("the pattern is supported")
+  expect most_loaded(best.loads, dry, 1)[2].words().list()[4..] == ["1", kg, kg, kg, "100%"]
+
+  paths = load_paths(best.loads, dry).map(line => line.words().list())
+  expect paths[2][6] == kg and paths[3][5] == kg
+}
+
 fn uses_as_much(storage: Storage, load: Load, other: Load) -> Bool {
   load.effective * storage.allowed_load(placement_of(other.block).carton.strength)
     >= other.effective * storage.allowed_load(placement_of(load.block).carton.strength)
