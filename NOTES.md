@@ -50,6 +50,7 @@
 - A carton's own weight doesn't count against its strength.
 - Loads are rounded to the nearest gram and allowed loads down to one. A load equal to the allowed
   load is safe.
+- The tables round those whole grams to the nearest tenth of a kilogram, with a half going up.
 - "Most loaded" ranks by the share of the allowed load that's used, which is shown rounded up. Ties go
   to the lower pallet, then the lower tier and then the plan's order. Pallets, and cartons with no
   effective load, aren't listed.

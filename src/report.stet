@@ -269,4 +269,10 @@ fn exact_kg(grams: Int) -> Text {
   "{Kilograms.units(grams).text().without_trailing_zeros()} kg"
 }
 
-fn rounded_kg(grams: Int) -> Text { (F64(grams) / 1000.0).to_fixed(1) }
+type TableKilograms = Decimal(1)
+
+fn rounded_kg(grams: Int) -> Text {
+  rounded = TableKilograms.from_decimal(Kilograms.units(grams), :half_up)
+    else panic("a number with fewer places fits")
+  rounded.text()
+}
