@@ -119,6 +119,9 @@ This is a model of a pallet at rest, and hasn't been compared with crush tests. 
 - **The moments between finished tiers aren't checked.** If one carton balances another, the stack can
   tip or crush when just one of them is on, while a tier is built or picked. An order's last pallet is
   checked as it's left, but not while its top tier is laid.
+- **`max-load` doesn't limit what a pile puts on its lowest pallet.** It counts one pallet's cartons, and a
+  pallet never crushes. With `max-load=600` and `pile=4`, the lowest deck can bear over 2,400 kg. Check the
+  pile's stated weight against the pallet's rating yourself.
 - **Fewer tiers aren't always safer in a pile.** With another tier on top, the runners may miss the
   cartons. Only piles with just the recommended tiers on every pallet are known to be safe.
 

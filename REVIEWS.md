@@ -124,3 +124,8 @@ The first review's five gaps are still open. README.md names one more that could
        pattern p
        tier
        place a x=0 y=0 columns=3 rows=4
+
+## 2027-01-07, the owner's answers
+
+Nothing above is still open. The bug is fixed, and so are gaps 2, 3 and 5. Gaps 1, 4 and 6 stay as they are,
+and README.md says so of each.
