@@ -125,7 +125,7 @@ pub fn Pallet.deck(self) -> Region {
   @slats_or_solid(@boards)
 }
 
-// What the pallet stands on another with. With no runners, it's solid.
+// What the pallet stands on the floor, or on another, with. With no runners, it's solid.
 pub fn Pallet.underside(self) -> Region {
   claim result.parts == if @runners.parts.is_empty() { [@outline()] } else { @runners.parts }
 

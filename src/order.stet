@@ -105,6 +105,9 @@ pub fn fill(
   full_pallets = (ordered - 1) / on_each
   last = last_pallet(pallet, storage, pattern, ordered - full_pallets * on_each)
   proof whole_tiers_add_up(pattern, tiers, last.tiers - 1)
+
+  // Without this step, the search for the proof is slow.
+  prove pattern.tiers.size > 0 and 1 <= last.tiers <= tiers
   proof is_cut_from(
     pattern,
     pattern.cut_short(last.tiers, last.on_top),

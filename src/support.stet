@@ -139,12 +139,7 @@ fn surround_center(corners: [Offset]) -> Bool {
 pub fn is_supported(footprint: Rectangle, supports: [Rectangle]) -> Bool {
   claim result == cannot_topple(footprint, supports)
 
-  corners = contact_corners(footprint, supports)
-  prove every way: Direction {
-    if is_open(corners, way) { not cannot_topple(footprint, supports) }
-  }
-
-  surround_center(corners)
+  surround_center(contact_corners(footprint, supports))
 }
 
 // What the cartons at a level may rest on.
@@ -272,13 +267,7 @@ pub fn is_on_runners(pallet: Pallet, load: [Block]) -> Bool {
     y += block.weight() * (footprint.front + footprint.back)
   }
 
-  prove Center { weight, x, y } == center_of(pallet, load)
-  corners = runner_corners(pallet.underside().parts, weight, x, y)
-  prove every way: Direction {
-    if is_open(corners, way) { not stays_on_runners(pallet, load) }
-  }
-
-  surround_center(corners)
+  surround_center(runner_corners(pallet.underside().parts, weight, x, y))
 }
 
 fn runner_corners(runners: [Rectangle], weight: i128, x: i128, y: i128) -> List<Offset> {
@@ -289,12 +278,7 @@ fn runner_corners(runners: [Rectangle], weight: i128, x: i128, y: i128) -> List<
   }
 
   var corners = List<Offset>()
-  for at, runner in runners {
-    invariant every way: Direction {
-      (any corner in corners { corner.is_toward(way) })
-        == any done in runners[..at] { reaches_beyond(done, Center { weight, x, y }, way) }
-    }
-
+  for runner in runners {
     (left, right) = (2 * runner.left * weight - x, 2 * runner.right * weight - x)
     (front, back) = (2 * runner.front * weight - y, 2 * runner.back * weight - y)
     prove left <= right and front <= back

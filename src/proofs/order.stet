@@ -58,10 +58,8 @@ proof fn first_cartons_add_up(pattern: Pattern, full_tiers: Size, tiers: Size, o
   spec top = pattern.tiers[(tiers - 1) % pattern.tiers.size].placements
   spec laid =
     top[..on_top].map(placement => stack.Block { pallet: 1, tier: tiers, body: :carton(placement) })
-  prove stack.cartons_in(pattern, tiers, 1)[..count] == below + laid
   prove full[..count] == below + laid
   prove laid.sum(books_of) == top[..on_top].sum(it => it.carton.books)
-  prove books_up_to(pattern, tiers, on_top) == below.sum(books_of) + laid.sum(books_of)
 }
 
 spec fn LastPallet.needed_on_top(self) -> Int { @on_top - (@totals.cartons - @needed) }
