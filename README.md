@@ -57,6 +57,8 @@ Names are one word, `#` starts a comment, and indenting is optional.
 
 A line ends with LF or CR LF. A plan is refused if anything but white space follows a CR on the same line,
 even in a comment, since an editor may show that as two lines. Lines are numbered by their LFs.
+Only a stray CR is refused in this way. A form feed, a vertical tab, U+0085, U+2028 or U+2029 doesn't end a
+comment, so what follows it on that line is ignored, even if an editor shows it on a new one.
 
     pallet length=1200 width=1000 max-height=1800 max-load=1200
     storage humidity=80 safety=1.5
@@ -106,8 +108,8 @@ Tiers are added until the next would crush a carton, tip some over, tip the pall
 For a pile, the advice is the most tiers that can be built in that way, and that are also safe in every
 pile of finished pallets from 2 up to `pile`.
 
-An order takes the fewest pallets that hold it, and all but the last have the recommended tiers. The last
-has just enough cartons to finish it, laid tier by tier in the plan's order, and a `place` line lays its
+An order takes the fewest pallets that hold it with no more than the recommended tiers on each. All but the
+last are full. The last has just enough cartons to finish it, laid tier by tier in the plan's order, and a `place` line lays its
 cartons along x, row by row. If that partly filled tier would be unsafe, the next cartons are added until
 it isn't. So **send all the cartons that are stated,** even if fewer would hold the order. The last
 pallet is stored by itself, whatever `pile` says.
