@@ -2,22 +2,19 @@ import random
 import ./geometry { Rectangle }
 import ./layout { Carton, Placement }
 import ./samples {
-  novels, pattern_of, place, placement_of, random_loaded_pallet, random_pattern, region_of,
-  roomy_pallet,
+  dry, novels, pattern_of, place, placement_of, random_loaded_pallet, random_pattern,
+  recommendation, region_of, roomy_pallet,
 }
 import ./statics
 import ./storage { Humidity }
 import ./units { Grams, Position }
-
-const dry = Storage { humidity: 50 }
 
 fn recommended(
   tiers: [List<Placement>],
   storage: Storage = dry,
   pallet: Pallet = roomy_pallet,
 ) -> Recommendation {
-  :stack(best) = advise(pallet, storage, pattern_of(tiers)) else panic("the pattern is supported")
-  best
+  recommendation(pallet, storage, pattern_of(tiers))
 }
 
 test "a carton may bear exactly its strength, and not a gram more" {

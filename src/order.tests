@@ -2,12 +2,12 @@ import random
 import ./layout { Carton, Placement }
 import ./loads
 import ./report
-import ./samples { novels, pattern_of, place, placement_of, random_loaded_pallet, roomy_pallet }
+import ./samples {
+  dry, novels, pattern_of, place, placement_of, random_loaded_pallet, recommendation, roomy_pallet,
+}
 import ./stack { Stack }
 import ./statics
 import ./units { Grams }
-
-const dry = Storage { humidity: 50 }
 
 // Fills an order from pallets of three tiers.
 fn shipped(tiers: [List<Placement>], ordered: Quantity) -> Shipment {
@@ -138,7 +138,7 @@ test "an order is filled as if cartons were laid until there are enough, and it'
   var rng = random.new(seed)
   (pallet, pattern) = random_loaded_pallet(edit rng)
   storage = Storage { humidity: rng.between(50, 95), pile: rng.between(1, 2) }
-  :stack(best) = advice.advise(pallet, storage, pattern) else panic("the pattern is supported")
+  best = recommendation(pallet, storage, pattern)
   if best.totals.books == 0 {
     expect fill(pallet, storage, pattern, best.tiers, 1) is none
   } else {
@@ -158,7 +158,7 @@ test "so is one on a plank, where a partly filled tier is often unsafe" (seed: u
 test "so is one on scattered feet, which a partly filled tier often tips" (seed: u32) {
   var rng = random.new(seed)
   (pallet, pattern) = samples.random_footed_pallet(edit rng)
-  :stack(best) = advice.advise(pallet, dry, pattern) else panic("the pattern is supported")
+  best = recommendation(pallet, dry, pattern)
   if best.tiers > 0 {
     check_against_model(pallet, dry, pattern, best.tiers, rng.between(1, 2 * best.totals.books))
   }

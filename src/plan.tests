@@ -219,20 +219,18 @@ test "each number may reach the ends of its range, but not pass them" {
   }
 }
 
-test "a damaged plan of a pile is read or refused, without a panic" (position: u16, new_byte: u8?) {
-  text = heading.replace("max-load=", "weight=25 max-load=").replace("safety=", "pile=2 safety=")
+test "a damaged plan is read or refused, without a panic" (position: u16, new_byte: u8?) {
+  of_a_grid = heading + "pattern a\ntier\nplace novels x=0 y=0 columns=2 rows=2 gap=5 turned"
+  of_a_pile = heading
+      .replace("max-load=", "weight=25 max-load=")
+      .replace("safety=", "pile=2 safety=")
     + "board x=0 y=0 length=1200 width=99\nboard x=0 y=99 length=9 width=901\n"
     + "runner x=1100 y=0 length=100 width=1000\n"
-  var input = (text + one_carton).into_bytes()
-  index = Int(position) % input.size
-  if new_byte is some(byte) { input[index] = byte } else { input.truncate(index) }
-  _ = parse(input.utf8_lossy()) catch _ { return }
-}
-
-test "a damaged plan is read or refused, without a panic" (position: u16, new_byte: u8?) {
-  var input =
-    (heading + "pattern a\ntier\nplace novels x=0 y=0 columns=2 rows=2 gap=5 turned").into_bytes()
-  index = Int(position) % input.size
-  if new_byte is some(byte) { input[index] = byte } else { input.truncate(index) }
-  _ = parse(input.utf8_lossy()) catch _ { return }
+    + one_carton
+  for text in [of_a_grid, of_a_pile] {
+    var input = copy text.bytes
+    index = Int(position) % input.size
+    if new_byte is some(byte) { input[index] = byte } else { input.truncate(index) }
+    _ = parse(input.utf8_lossy()) catch _ { continue }
+  }
 }

@@ -2,12 +2,11 @@ import random
 import ./geometry { Rectangle }
 import ./layout { Carton, Placement }
 import ./samples {
-  novels, pattern_of, place, placement_of, random_pattern, region_of, roomy_pallet,
+  dry, novels, pattern_of, place, placement_of, random_pattern, recommendation, region_of,
+  roomy_pallet,
 }
 import ./storage { Humidity }
 import ./units { Grams }
-
-const dry = Storage { humidity: 50 }
 
 // The verdict's lines, with single spaces between their words.
 fn verdict_on(pallet: Pallet, storage: Storage, pattern: Pattern, listed: Int = 5) -> List<Text> {
@@ -113,8 +112,7 @@ test "every kg column is rounded to the nearest tenth, with a half going up" (te
   (grams_over, rounded) = each((49, tenths), (50, tenths + 1), (51, tenths + 1))
   (grams, kg) = (100 * tenths + grams_over, "{rounded / 10}.{rounded % 10}")
   column = pattern_of([[place(0, 0, Carton { ..novels, weight: grams, strength: grams })]])
-  :stack(best) = advice.advise(Pallet { ..roomy_pallet, max_height: 400 }, dry, column)
-    else panic("the pattern is supported")
+  best = recommendation(Pallet { ..roomy_pallet, max_height: 400 }, dry, column)
   expect most_loaded(best.loads, dry, 1)[2].words().list()[4..] == ["1", kg, kg, kg, "100%"]
 
   paths = load_paths(best.loads, dry).map(line => line.words().list())
@@ -130,7 +128,7 @@ test "lists the cartons that use most of their allowed loads" (seed: u32, humidi
   var rng = random.new(seed)
   (pallet, pattern) = (Pallet { ..roomy_pallet, max_height: 900 }, random_pattern(edit rng))
   (storage, listed) = (Storage { humidity, safety: 1.5 }, rng.between(1, 12))
-  :stack(best) = advice.advise(pallet, storage, pattern) else panic("the pattern is supported")
+  best = recommendation(pallet, storage, pattern)
 
   // Each row should have the worst carton that's left.
   var left = best.loads.filter(load => load.effective > 0)

@@ -1,8 +1,10 @@
 // Cartons and patterns that several modules' tests share.
 import random
+import ./advice { Recommendation }
 import ./geometry { Rectangle, Region }
 import ./layout { Carton, Pallet, Pattern, Placement, Tier }
 import ./stack { Block }
+import ./storage { Storage }
 import ./support
 import ./units { Grams, Length, Position }
 
@@ -17,6 +19,14 @@ pub const novels = Carton {
 }
 
 pub const roomy_pallet = Pallet { length: 1200, width: 1000, max_height: 10_000 }
+
+pub const dry = Storage { humidity: 50 }
+
+// The advice for a pattern that's known to be supported.
+pub fn recommendation(pallet: Pallet, storage: Storage, pattern: Pattern) -> Recommendation {
+  :stack(best) = advice.advise(pallet, storage, pattern) else panic("the pattern is supported")
+  best
+}
 
 pub fn place(x: Position, y: Position, carton: Carton = novels) -> Placement {
   Placement { carton, x, y }
