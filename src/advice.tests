@@ -58,7 +58,7 @@ test "a stack that tips on the way up isn't saved by a later tier" {
   expect best.tiers == 2 and best.obstacle is :tips(Block { tier: 2, .. })
 }
 
-test "a pile of small cartons that stands isn't blamed when the pile beside it tips" {
+test "a column of small cartons that stands isn't blamed when the column beside it tips" {
   small = Carton { ..novels, length: 150, width: 100, weight: 11_000, strength: 100_000_000 }
   long = Carton { ..small, length: 600, width: 200, weight: 16_000 }
   tiers: List<List<Placement>> = [
@@ -111,38 +111,38 @@ test "damper storage never gives more tiers, and the books add up" (
 }
 
 // Four cartons of one size, each set off to the right of the one below but still supported by it.
-fn leaning_pile(edit rng: random.Rng, y: Position) -> List<Placement> {
+fn leaning_column(edit rng: random.Rng, y: Position) -> List<Placement> {
   length = [30, 100, 200, 600][rng.below(4)]
-  var pile = List<Placement>(), x = rng.between(0, 100)
+  var column = List<Placement>(), x = rng.between(0, 100)
   for _ in 0..4 {
     weight = rng.between(1000, 25_000)
-    pile.push(place(x, y, Carton { ..novels, length, weight, strength: 100_000_000 }))
+    column.push(place(x, y, Carton { ..novels, length, weight, strength: 100_000_000 }))
     x += rng.between(0, length / 2 - 1)
   }
 
-  pile
+  column
 }
 
 // Whether the joint center of a carton and all those above it is past the end of the one below.
-fn topples_at(pile: [Placement], level: Int) -> Bool {
-  end = pile[level - 1].x + pile[level - 1].carton.length
-  pile[level..].sum(it => it.carton.weight * (2 * it.x + it.carton.length - 2 * end)) > 0
+fn topples_at(column: [Placement], level: Int) -> Bool {
+  end = column[level - 1].x + column[level - 1].carton.length
+  column[level..].sum(it => it.carton.weight * (2 * it.x + it.carton.length - 2 * end)) > 0
 }
 
 test "the carton that's said to tip is one that falls, whatever stands beside it" (seed: u32) {
   var rng = random.new(seed)
-  piles = [0, 350, 700].map(y => leaning_pile(edit rng, y))
-  var tiers = List.filled_by(4, level => piles.map(pile => pile[level]))
+  columns = [0, 350, 700].map(y => leaning_column(edit rng, y))
+  var tiers = List.filled_by(4, level => columns.map(column => column[level]))
 
-  // The piles may also share a base, through which each one tilts the others.
+  // The columns may also share a base, through which each one tilts the others.
   base = Carton { ..novels, length: 1200, width: 1000, strength: 100_000_000 }
   bases = each(0, 1)
   if bases == 1 { tiers.insert(0, [place(0, 0, base)]) }
 
   best = recommended(tiers, pallet: Pallet { ..roomy_pallet, max_height: 200 * (4 + bases) })
   :tips(named) = best.obstacle else return
-  pile = piles[placement_of(named).y / 350][..best.tiers + 1 - bases]
-  expect any level in 1..named.tier - bases { topples_at(pile, level) }
+  column = columns[placement_of(named).y / 350][..best.tiers + 1 - bases]
+  expect any level in 1..named.tier - bases { topples_at(column, level) }
 }
 
 test "strong columns are stacked until the next tier would tip the pallet" (seed: u32) {

@@ -73,7 +73,7 @@ fn sized(length: Length, width: Length, weight: Grams) -> Carton {
 }
 
 // The weights and sizes are so unequal that the least trace of stiffness is lost to rounding.
-test "a light pile is shown to fall, even beside one that's thousands of times as heavy" {
+test "a light column is shown to fall, even beside one that's thousands of times as heavy" {
   tiers: List<List<Placement>> = [
     [place(837, 817, sized(5, 5, 1)), place(10, 974, sized(5, 2, 10))],
     [place(837, 768, sized(5, 100, 10_000)), place(-37, 925, sized(100, 100, 1))],
@@ -96,8 +96,8 @@ test "three posts share a load by how much they give" {
 
 type Shift = Int where -150 <= it <= 150
 
-// A single pile needs no springs: it stands if each joint center is over the carton below.
-test "a single pile tips just when statics says so" (shifts: List<Shift>) {
+// A single column needs no springs: it stands if each joint center is over the carton below.
+test "a single column tips just when statics says so" (shifts: List<Shift>) {
   var lefts: List<Int> = [400]
   for shift in shifts.first_items(8) { lefts.push(lefts[lefts.size - 1] + shift) }
 
@@ -275,11 +275,11 @@ test "within a gram of an edge, the carton that's named is the last that statics
   for seed in 0..100 {
     var rng = random.new(seed)
     for tiers in either_side_of_an_edge(edit rng) {
-      // A pile at the back plainly tips, and is to be named only if no later carton does.
-      var beside_a_pile = copy tiers
-      for level, x in [0, 140, 280] { beside_a_pile[level].insert(0, place(Position(x), 800)) }
+      // A column at the back plainly tips, and is to be named only if no later carton does.
+      var beside_a_column = copy tiers
+      for level, x in [0, 140, 280] { beside_a_column[level].insert(0, place(Position(x), 800)) }
 
-      for stack in [stack_of(tiers), stack_of(beside_a_pile)] {
+      for stack in [stack_of(tiers), stack_of(beside_a_column)] {
         if not (settle(stack) fails :tips) { continue }
         held = find_falling(stack)
         expect not statics.can_stand(stack.holding(held), 0.0)
@@ -292,7 +292,7 @@ test "within a gram of an edge, the carton that's named is the last that statics
   expect named > 200
 }
 
-test "a pile that's exactly on an edge isn't blamed when the pile before it tips" {
+test "a column that's exactly on an edge isn't blamed when the column before it tips" {
   tiers =
     [(0, 0), (140, 150), (280, 250)].map(((x, edgy)) => [place(x, 0), place(edgy, 500)].list())
   expect falling(tiers) == 2

@@ -103,10 +103,10 @@ test "a failed pattern doesn't stop the others" with scenarios {
   })
 }
 
-// A pile with one carton in each tier, too strong to crush.
-fn pile(lefts: [Int]) -> Text {
+// A column with one carton in each tier, too strong to crush.
+fn strong_column(lefts: [Int]) -> Text {
   heading.replace("strength=100", "strength=9000")
-    + "pattern pile\n"
+    + "pattern strong\n"
     + lefts.map(x => "tier\nplace novels x={x} y=0\n").join("")
 }
 
@@ -116,12 +116,13 @@ fn reason(text: Str) -> Text {
 
 test "says what stops the stack" with scenarios {
   with_tool(() => {
-    expect reason(pile([0])) == "  Tier 10 would make it 2000 mm high, which is over the limit."
-    expect reason(pile([0, 140, 280, 140]))
+    expect reason(strong_column([0]))
+      == "  Tier 10 would make it 2000 mm high, which is over the limit."
+    expect reason(strong_column([0, 140, 280, 140]))
       == "  Tier 3 would tip over novels at (140, 0) in tier 2."
-    expect reason(pile([0, 150, 250, 100]))
+    expect reason(strong_column([0, 150, 250, 100]))
       == "  Tier 3 would leave it too near to tipping for its loads to be worked out."
-    expect outcome(pile([0, 150, 300])).1.lines()[1]
+    expect outcome(strong_column([0, 150, 300])).1.lines()[1]
       == "  In tier 4, where the pattern starts again, "
         + "the center of weight of novels at (0, 0) isn't inside its supports."
     expect outcome(heading.replace("=1800", "=1800 max-load=9.5") + column)
@@ -131,10 +132,10 @@ test "says what stops the stack" with scenarios {
 
 test "an unsupported carton is named with its own tier" with scenarios {
   with_tool(() => {
-    expect outcome(pile([0, 100, 300]), "--paths")
+    expect outcome(strong_column([0, 100, 300]), "--paths")
       == (
         1,
-        "Pattern pile: FAILS\n  In tier 3 the center of weight of novels at (300, 0) isn't inside its supports.",
+        "Pattern strong: FAILS\n  In tier 3 the center of weight of novels at (300, 0) isn't inside its supports.",
       )
   })
 }
@@ -154,9 +155,9 @@ test "a carton that can bear nothing makes one tier" with scenarios {
   })
 }
 
-// A one-tier pattern that's wholly on the deck makes separate piles, which need no solver. Sizes
+// A one-tier pattern that's wholly on the deck makes separate columns, which need no solver. Sizes
 // and places are in squares of 100 mm, so that cartons often touch or overlap.
-type Piles {
+type Columns {
   text: Text = "",
   squares: List<(Int, Int)> = [],
   books: Int = 0,
@@ -164,7 +165,7 @@ type Piles {
   tiers: Int = 9,
 }
 
-fn Piles.add_grid(edit self, name: Str, edit rng: random.Rng) {
+fn Columns.add_grid(edit self, name: Str, edit rng: random.Rng) {
   (length, width, is_turned) = (rng.between(1, 3), rng.between(1, 2), rng.below(2) == 0)
   (kg, strength, books) = (rng.between(1, 20), rng.between(1, 200), rng.between(2, 60))
   (x, y, gap) = (rng.between(0, 8), rng.between(0, 8), rng.between(0, 1))
@@ -188,24 +189,24 @@ fn Piles.add_grid(edit self, name: Str, edit rng: random.Rng) {
   @tiers = min(@tiers, 1 + strength * 68 / (100 * kg))
 }
 
-test "plain piles are refused if they overlap, or else stacked as high as they can go" (seed: u32)
+test "plain columns are refused if they overlap, or else stacked as high as they can go" (seed: u32)
     with scenarios {
-  var rng = random.new(seed), piles = Piles {}
-  for kind in 0..rng.between(1, 3) { piles.add_grid("kind{kind}", edit rng) }
+  var rng = random.new(seed), columns = Columns {}
+  for kind in 0..rng.between(1, 3) { columns.add_grid("kind{kind}", edit rng) }
 
-  max_load = rng.between(piles.kg, 12 * piles.kg)
-  tiers = min(piles.tiers, max_load / piles.kg)
+  max_load = rng.between(columns.kg, 12 * columns.kg)
+  tiers = min(columns.tiers, max_load / columns.kg)
   text = "pallet length=2000 width=2000 max-height=1800 max-load={max_load}\n"
-    + "storage humidity=80\npattern piles\ntier\n{piles.text}"
+    + "storage humidity=80\npattern columns\ntier\n{columns.text}"
   with_tool(() => {
-    if Set.of(piles.squares).size < piles.squares.size {
+    if Set.of(columns.squares).size < columns.squares.size {
       result = run_command("-", input: text)
       expect result.exit_code == 2 and result.stdout == "" and result.stderr.contains(" overlaps ")
     } else {
       (code, printed) = outcome(text)
       expect code == 0
         and printed.lines()[0]
-          == "Pattern piles: {tiers.with_noun("tier", "tiers")}, {(tiers * piles.books).with_commas()} books"
+          == "Pattern columns: {tiers.with_noun("tier", "tiers")}, {(tiers * columns.books).with_commas()} books"
     }
   })
 }

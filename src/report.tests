@@ -14,8 +14,9 @@ fn verdict_on(pallet: Pallet, storage: Storage, pattern: Pattern, listed: Int = 
     .map(line => line.words().list().join(" "))
 }
 
-// Two tiers of separate piles, each given as the strength of its lower carton and the weight on it.
-fn piles(storage: Storage, figures: [(Grams, Grams)]) -> List<Text> {
+// Two tiers of separate columns, each given as the strength of its lower carton and the weight on
+// it.
+fn verdict_on_columns(storage: Storage, figures: [(Grams, Grams)]) -> List<Text> {
   var lower = List<Placement>(), upper = List<Placement>()
   for at, (strength, weight) in figures {
     lower.push(place(400 * at, 0, Carton { ..novels, strength }))
@@ -26,7 +27,7 @@ fn piles(storage: Storage, figures: [(Grams, Grams)]) -> List<Text> {
 }
 
 test "a weak carton with a light load can be the most loaded" {
-  expect piles(dry, [(200_000, 50_000), (20_000, 10_000), (100_000, 30_000)])[5..] == [
+  expect verdict_on_columns(dry, [(200_000, 50_000), (20_000, 10_000), (100_000, 30_000)])[5..] == [
     "novels at (400, 0) 1 10.0 10.0 20.0 50%",
     "novels at (800, 0) 1 30.0 30.0 100.0 30%",
     "novels at (0, 0) 1 50.0 50.0 200.0 25%",
@@ -34,24 +35,26 @@ test "a weak carton with a light load can be the most loaded" {
 }
 
 test "the carton that's said to crush is the one that's furthest past its allowed load" {
-  expect piles(dry, [(40_000, 50_000), (5000, 10_000), (20_000, 30_000)])[2]
+  expect verdict_on_columns(dry, [(40_000, 50_000), (5000, 10_000), (20_000, 30_000)])[2]
     == "Tier 2 would crush novels at (400, 0) in tier 1: 10 kg effective, 5 kg allowed."
 }
 
 test "of two cartons that would crush alike, the first in the plan is named" {
-  expect piles(dry, [(5000, 10_000), (10_000, 20_000)])[2]
+  expect verdict_on_columns(dry, [(5000, 10_000), (10_000, 20_000)])[2]
     == "Tier 2 would crush novels at (0, 0) in tier 1: 10 kg effective, 5 kg allowed."
 }
 
 test "a carton that's allowed no load is further gone than any other" {
-  expect piles(Storage { humidity: 80 }, [(1000, 90_000), (1, 1)])[2]
+  expect verdict_on_columns(Storage { humidity: 80 }, [(1000, 90_000), (1, 1)])[2]
     == "Tier 2 would crush novels at (400, 0) in tier 1: 0.001 kg effective, 0 kg allowed."
 }
 
 test "cartons rank by their allowed loads, which are rounded, and not by their dry strengths" {
   // Each bears 34% of its dry strength, but only the second has its allowed load rounded down.
-  expect piles(Storage { humidity: 80, safety: 1.5 }, [(300_000, 102_000), (100_000, 34_000)])[5..]
-    == ["novels at (400, 0) 1 34.0 34.0 45.3 76%", "novels at (0, 0) 1 102.0 102.0 136.0 75%"]
+  expect verdict_on_columns(Storage { humidity: 80, safety: 1.5 }, [
+    (300_000, 102_000),
+    (100_000, 34_000),
+  ])[5..] == ["novels at (400, 0) 1 34.0 34.0 45.3 76%", "novels at (0, 0) 1 102.0 102.0 136.0 75%"]
 }
 
 test "ties go to the lower tier, and then to the plan's order" {

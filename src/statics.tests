@@ -96,7 +96,7 @@ fn eliminate(edit row: [F64], pivot: [F64], column: Size) {
   for at, entry in pivot { row[at] -= factor * entry }
 }
 
-test "statics lets a pile lean until its joint center passes an edge" {
-  pile = Stack(roomy_pallet, pattern_of([[place(0, 0)], [place(133, 0)], [place(266, 0)]]), 3)
-  expect can_stand(pile, 0.4) and not can_stand(pile, 0.6)
+test "statics lets a column lean until its joint center passes an edge" {
+  column = Stack(roomy_pallet, pattern_of([[place(0, 0)], [place(133, 0)], [place(266, 0)]]), 3)
+  expect can_stand(column, 0.4) and not can_stand(column, 0.6)
 }
