@@ -3,17 +3,59 @@ import random
 import server/scenarios { CommandResult, run_command, start_command }
 
 // The column's bottom carton may bear 68 kg, and so six cartons of 10 kg.
-const heading = """
+pub const heading = """
   pallet length=1200 width=1000 max-height=1800
   storage humidity=80
   carton novels length=400 width=300 height=200 weight=10 strength=100 books=24
 
   """
 
-const column = "pattern column\ntier\nplace novels x=0 y=0\n"
+pub const column = "pattern column\ntier\nplace novels x=0 y=0\n"
 
-fn with_tool(scene: fn()) {
+pub fn with_tool(scene: fn()) {
   scenarios.run(main, autostart: false, files: [("plan", heading + column)], scene)
+}
+
+// Runs the command with the plan as its standard input.
+pub fn run_on(text: Str, options: Str = "") -> CommandResult {
+  var result = CommandResult {}
+  with_tool(() => { result = run_command("- {options}", input: text) })
+  result
+}
+
+// What's printed about the patterns. The rest of the run is checked here, exactly: the opening
+// lines, the last line's end, standard error and the exit code.
+pub fn verdicts(text: Str, options: Str = "--top 1") -> Text {
+  result = run_on(text, options)
+  printed = result.stdout.lines()[3..].join("\n")
+  expect result == CommandResult {
+    exit_code: if printed.contains(": FAILS\n") { 1 } else { 0 },
+    stdout: "{opening_lines(text)}\n\n{printed}\n",
+  }
+
+  printed
+}
+
+// How the report on a plan should open, if the plan begins with its pallet.
+fn opening_lines(text: Str) -> Text {
+  (length, width) = (first_value(text, "length") else "", first_value(text, "width") else "")
+  height = first_value(text, "max-height") else ""
+  load = if first_value(text, "max-load") is some(kg) { " and {kg} kg" } else { "" }
+  (humidity, safety) = (first_value(text, "humidity") else "", first_value(text, "safety") else "1")
+  kept = match humidity {
+    "50" => 100
+    "60" => 91
+    "80" => 68
+    else => panic("the plan has one of these humidities")
+  }
+
+  "Pallet {length} x {width} mm, loaded to at most {height} mm{load}.\n"
+    + "At {humidity}% humidity, cartons keep {kept}% of their strength. The safety factor is {safety}."
+}
+
+fn first_value(text: Str, key: Str) -> Text? {
+  word = try text.words().first_where(word => word.starts_with("{key}="))
+  word.trim_prefix("{key}=")
 }
 
 // The exit code, and what's printed about the patterns.
@@ -294,219 +336,6 @@ test "boards that overlap refuse the plan" with scenarios {
       exit_code: 2,
       stderr: "pallet: line 3: the board at (0, 99) overlaps the one at (0, 0)\n",
     }
-  })
-}
-
-test "runners across the cartons crush the top tier of the pallet below" with scenarios {
-  text = """
-    pallet length=1200 width=1000 max-height=1200 max-load=800 weight=25
-    board x=0 y=0 length=1200 width=120
-    board x=0 y=160 length=1200 width=100
-    board x=0 y=300 length=1200 width=100
-    board x=0 y=440 length=1200 width=120
-    board x=0 y=600 length=1200 width=100
-    board x=0 y=740 length=1200 width=100
-    board x=0 y=880 length=1200 width=120
-    runner x=0 y=0 length=1200 width=120
-    runner x=0 y=440 length=1200 width=120
-    runner x=0 y=880 length=1200 width=120
-    storage humidity=60 safety=1.5 pile=2
-    carton novels length=400 width=300 height=220 weight=14.5 strength=400 books=32
-    pattern column
-      tier
-        place novels x=0 y=0 columns=3 rows=2
-        place novels x=0 y=600 columns=4 turned
-    pattern interlocked
-      tier
-        place novels x=0 y=0 columns=3 rows=2
-        place novels x=0 y=600 columns=4 turned
-      tier
-        place novels x=0 y=0 columns=4 turned
-        place novels x=0 y=400 columns=3 rows=2
-    """
-  expected = """
-    Pallet 1200 x 1000 mm, loaded to at most 1200 mm and 800 kg.
-    At 60% humidity, cartons keep 91% of their strength. The safety factor is 1.5.
-
-    Pattern column: 3 tiers, 960 books
-      30 cartons, 660 mm high, 435 kg.
-      A pile of 2 holds 1,920 books and weighs 920 kg.
-      Tier 4 would crush novels at (0, 300) in tier 4 of pallet 1, in a pile of 2: 309.613 kg effective, 242.666 kg allowed.
-
-      most loaded         pallet  tier  carries kg  effective kg  allowed kg  used
-      novels at (0, 300)       1     3        54.3         216.7       242.7   90%
-
-    Pattern interlocked: 3 tiers, 960 books
-      30 cartons, 660 mm high, 435 kg.
-      A pile of 2 holds 1,920 books and weighs 920 kg.
-      Tier 4 would crush novels at (0, 400) in tier 4 of pallet 1, in a pile of 2: 262.417 kg effective, 242.666 kg allowed.
-
-      most loaded         pallet  tier  carries kg  effective kg  allowed kg  used
-      novels at (0, 300)       1     3        64.2         191.5       242.7   79%
-
-    """
-  with_tool(() => {
-    expect run_command("- --top 1", input: text) == CommandResult { stdout: expected }
-  })
-}
-
-test "load paths run down a whole pile, with one row for each support" with scenarios {
-  text = """
-    pallet length=800 width=300 max-height=400 max-load=40 weight=8
-    board x=0 y=0 length=800 width=100
-    board x=0 y=200 length=800 width=100
-    runner x=0 y=0 length=800 width=75
-    runner x=0 y=225 length=800 width=75
-    storage humidity=50 pile=2
-    carton novels length=400 width=300 height=200 weight=10 strength=100 books=30
-    pattern pair
-      tier
-        place novels x=0 y=0 columns=2
-    """
-  expected = """
-    Pallet 800 x 300 mm, loaded to at most 400 mm and 40 kg.
-    At 50% humidity, cartons keep 100% of their strength. The safety factor is 1.
-
-    Pattern pair: 2 tiers, 120 books
-      4 cartons, 400 mm high, 40 kg.
-      A pile of 2 holds 240 books and weighs 96 kg.
-      Tier 3 would make it 600 mm high, which is over the limit.
-
-      most loaded         pallet  tier  carries kg  effective kg  allowed kg  used
-      novels at (0, 0)         1     1        34.0          51.0       100.0   51%
-      novels at (400, 0)       1     1        34.0          51.0       100.0   51%
-      novels at (0, 0)         1     2        24.0          48.0       100.0   48%
-      novels at (400, 0)       1     2        24.0          48.0       100.0   48%
-      novels at (0, 0)         2     1        10.0          15.0       100.0   15%
-
-      load path           pallet  tier  carries kg  passes kg  onto
-      novels at (0, 0)         2     2         0.0       10.0  novels at (0, 0)
-      novels at (400, 0)       2     2         0.0       10.0  novels at (400, 0)
-      novels at (0, 0)         2     1        10.0       20.0  the pallet
-      novels at (400, 0)       2     1        10.0       20.0  the pallet
-      the pallet               2     0        40.0       24.0  novels at (0, 0)
-                                                         24.0  novels at (400, 0)
-      novels at (0, 0)         1     2        24.0       34.0  novels at (0, 0)
-      novels at (400, 0)       1     2        24.0       34.0  novels at (400, 0)
-      novels at (0, 0)         1     1        34.0       44.0  the pallet
-      novels at (400, 0)       1     1        34.0       44.0  the pallet
-
-    """
-  with_tool(() => {
-    expect run_command("- --paths", input: text) == CommandResult { stdout: expected }
-  })
-}
-
-test "the smallest unsafe pile is named" with scenarios {
-  text = """
-    pallet length=800 width=300 max-height=2000 weight=8
-    storage humidity=80 pile=4
-    carton novels length=400 width=300 height=200 weight=10 strength=150 books=30
-    carton slim length=400 width=300 height=100 weight=10 strength=30 books=12
-    pattern strong
-      tier
-        place novels x=0 y=0 columns=2
-    pattern weak
-      tier
-        place slim x=0 y=0 columns=2
-    """
-  expected = """
-    Pallet 800 x 300 mm, loaded to at most 2000 mm.
-    At 80% humidity, cartons keep 68% of their strength. The safety factor is 1.
-
-    Pattern strong: 2 tiers, 120 books
-      4 cartons, 400 mm high, 40 kg.
-      A pile of 4 holds 480 books and weighs 192 kg.
-      Tier 3 would crush novels at (0, 0) in tier 1 of pallet 1, in a pile of 4: 122 kg effective, 102 kg allowed.
-
-      most loaded       pallet  tier  carries kg  effective kg  allowed kg  used
-      novels at (0, 0)       1     1        82.0          82.0       102.0   81%
-
-    Pattern weak: FAILS
-      Tier 1 would crush slim at (0, 0) in tier 1 of pallet 1, in a pile of 3: 28 kg effective, 20.4 kg allowed.
-
-    """
-  with_tool(() => {
-    expect run_command("- --top 1", input: text) == CommandResult { exit_code: 1, stdout: expected }
-  })
-}
-
-test "a number of tiers that tips a pile doesn't end the search" with scenarios {
-  text = """
-    pallet length=800 width=300 max-height=800 weight=8
-    runner x=0 y=0 length=100 width=300
-    runner x=700 y=0 length=100 width=300
-    storage humidity=50 pile=2
-    carton small length=600 width=300 height=200 weight=10 strength=500 books=20
-    carton large length=800 width=300 height=200 weight=16 strength=500 books=40
-    pattern mixed
-      tier
-        place small x=100 y=0
-      tier
-        place large x=0 y=0
-    pattern large-first
-      tier
-        place large x=0 y=0
-      tier
-        place small x=100 y=0
-    pattern one-end
-      tier
-        place small x=0 y=0
-    """
-  expected = """
-    Pallet 800 x 300 mm, loaded to at most 800 mm.
-    At 50% humidity, cartons keep 100% of their strength. The safety factor is 1.
-
-    Pattern mixed: 4 tiers, 120 books
-      4 cartons, 800 mm high, 52 kg.
-      A pile of 2 holds 240 books and weighs 120 kg.
-      Tier 5 would make it 1000 mm high, which is over the limit.
-
-      most loaded      pallet  tier  carries kg  effective kg  allowed kg  used
-      large at (0, 0)       1     4        60.0         240.0       500.0   48%
-
-    Pattern large-first: 3 tiers, 100 books
-      3 cartons, 600 mm high, 42 kg.
-      A pile of 2 holds 200 books and weighs 100 kg.
-      Tier 4 would tip over a pile of 2.
-
-      most loaded      pallet  tier  carries kg  effective kg  allowed kg  used
-      large at (0, 0)       1     3        50.0         200.0       500.0   40%
-
-    Pattern one-end: FAILS
-      Tier 1 would tip over a pile of 2.
-
-    """
-  with_tool(() => {
-    expect run_command("- --top 1", input: text) == CommandResult { exit_code: 1, stdout: expected }
-  })
-}
-
-test "a weight and runners that hold the pallet up change nothing in a pile of 1" with scenarios {
-  text = """
-    pallet length=800 width=600 max-height=600 weight=20
-    runner x=0 y=0 length=100 width=600
-    runner x=700 y=0 length=100 width=600
-    storage humidity=50 pile=1
-    carton novels length=400 width=300 height=200 weight=10 strength=90 books=30
-    pattern column
-      tier
-        place novels x=0 y=0 columns=2 rows=2
-    """
-  expected = """
-    Pallet 800 x 600 mm, loaded to at most 600 mm.
-    At 50% humidity, cartons keep 100% of their strength. The safety factor is 1.
-
-    Pattern column: 3 tiers, 360 books
-      12 cartons, 600 mm high, 120 kg.
-      Tier 4 would make it 800 mm high, which is over the limit.
-
-      most loaded       tier  carries kg  effective kg  allowed kg  used
-      novels at (0, 0)     1        20.0          20.0        90.0   23%
-
-    """
-  with_tool(() => {
-    expect run_command("- --top 1", input: text) == CommandResult { stdout: expected }
   })
 }
 
@@ -802,119 +631,6 @@ test "the last pallet may have tiers that would tip a pile" with scenarios {
       "  An order of 61 books takes 2 pallets, holding 80 books.",
       "  The last has 1 carton in 1 tier: 20 books, 200 mm high, 10 kg.",
     ]
-  })
-}
-
-test "runners that are all on one side fail the pattern, even in a pile of 1" with scenarios {
-  text = """
-    pallet length=800 width=600 max-height=600 weight=20
-    runner x=0 y=0 length=100 width=600
-    runner x=100 y=0 length=100 width=600
-    storage humidity=50 pile=1
-    carton novels length=400 width=300 height=200 weight=10 strength=90 books=30
-    pattern column
-      tier
-        place novels x=0 y=0 columns=2 rows=2
-    """
-  expected = """
-    Pallet 800 x 600 mm, loaded to at most 600 mm.
-    At 50% humidity, cartons keep 100% of their strength. The safety factor is 1.
-
-    Pattern column: FAILS
-      Tier 1 would tip over the pallet.
-
-    """
-  with_tool(() => {
-    expect run_command("- --top 1", input: text) == CommandResult { exit_code: 1, stdout: expected }
-  })
-}
-
-test "a stack stops before it would tip its pallet off the runners" with scenarios {
-  text = """
-    pallet length=1200 width=1000 max-height=1200 weight=20
-    runner x=300 y=0 length=100 width=1000
-    runner x=800 y=0 length=100 width=1000
-    storage humidity=50
-    carton a length=300 width=400 height=200 weight=15 strength=400 books=10
-    pattern p
-    tier
-    place a x=0 y=0 rows=2
-    """
-  expected = """
-    Pallet 1200 x 1000 mm, loaded to at most 1200 mm.
-    At 50% humidity, cartons keep 100% of their strength. The safety factor is 1.
-
-    Pattern p: 1 tier, 20 books
-      2 cartons, 200 mm high, 30 kg.
-      Tier 2 would tip over the pallet.
-
-    """
-  with_tool(() => {
-    expect run_command("- --top 1", input: text) == CommandResult { stdout: expected }
-  })
-}
-
-test "a center on a runner's edge tips the pallet, but crushing is named first" with scenarios {
-  text = """
-    pallet length=1200 width=1000 max-height=1200 weight=15
-    runner x=300 y=0 length=100 width=1000
-    runner x=800 y=0 length=100 width=1000
-    storage humidity=50
-    carton a length=300 width=400 height=200 weight=15 strength=400 books=10
-    carton weak length=300 width=400 height=200 weight=15 strength=10 books=10
-    pattern on-the-edge
-    tier
-    place a x=0 y=0 rows=2
-    pattern just-inside
-    tier
-    place a x=1 y=0 rows=2
-    pattern crushes-too
-    tier
-    place weak x=1 y=0 rows=2
-    """
-  expected = """
-    Pallet 1200 x 1000 mm, loaded to at most 1200 mm.
-    At 50% humidity, cartons keep 100% of their strength. The safety factor is 1.
-
-    Pattern on-the-edge: FAILS
-      Tier 1 would tip over the pallet.
-
-    Pattern just-inside: 1 tier, 20 books
-      2 cartons, 200 mm high, 30 kg.
-      Tier 2 would tip over the pallet.
-
-    Pattern crushes-too: 1 tier, 20 books
-      2 cartons, 200 mm high, 30 kg.
-      Tier 2 would crush weak at (1, 0) in tier 1: 15 kg effective, 10 kg allowed.
-
-    """
-  with_tool(() => {
-    expect run_command("- --top 1", input: text) == CommandResult { exit_code: 1, stdout: expected }
-  })
-}
-
-test "the outline around the runners cuts a corner, and comes before a pile's faults"
-    with scenarios {
-  text = """
-    pallet length=1200 width=1000 max-height=1200 weight=20
-    runner x=0 y=0 length=1200 width=100
-    runner x=0 y=100 length=100 width=900
-    storage humidity=50 pile=2
-    carton a length=400 width=400 height=200 weight=20 strength=400 books=10
-    pattern far-corner
-    tier
-    place a x=800 y=600
-    """
-  expected = """
-    Pallet 1200 x 1000 mm, loaded to at most 1200 mm.
-    At 50% humidity, cartons keep 100% of their strength. The safety factor is 1.
-
-    Pattern far-corner: FAILS
-      Tier 1 would tip over the pallet.
-
-    """
-  with_tool(() => {
-    expect run_command("- --top 1", input: text) == CommandResult { exit_code: 1, stdout: expected }
   })
 }
 
