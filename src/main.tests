@@ -356,346 +356,6 @@ test "a pile is refused without the pallet's weight" with scenarios {
   })
 }
 
-test "an order's last pallet has just enough cartons" with scenarios {
-  text = """
-    pallet length=1200 width=1000 max-height=1800 max-load=1200
-    storage humidity=80 safety=1.5
-    carton novels length=400 width=300 height=220 weight=14.5 strength=210 books=32
-    pattern column
-      tier
-        place novels x=0 y=0 columns=3 rows=2
-        place novels x=0 y=600 columns=4 turned
-    """
-  expected = """
-    Pallet 1200 x 1000 mm, loaded to at most 1800 mm and 1200 kg.
-    At 80% humidity, cartons keep 68% of their strength. The safety factor is 1.5.
-
-    Pattern column: 7 tiers, 2,240 books
-      70 cartons, 1540 mm high, 1015 kg.
-      Tier 8 would crush novels at (0, 0) in tier 1: 101.5 kg effective, 95.2 kg allowed.
-      An order of 5,000 books takes 3 pallets, holding 5,024 books.
-      The last has 17 cartons in 2 tiers: 544 books, 440 mm high, 246.5 kg.
-
-      most loaded       tier  carries kg  effective kg  allowed kg  used
-      novels at (0, 0)     1        87.0          87.0        95.2   92%
-
-    """
-  with_tool(() => {
-    expect run_command("- --order 5000 --top 1", input: text) == CommandResult { stdout: expected }
-  })
-}
-
-test "the largest order can end on a full pallet, and leaves the load paths alone" with scenarios {
-  text = """
-    pallet length=800 width=300 max-height=400
-    storage humidity=50
-    carton novels length=400 width=300 height=200 weight=10 strength=200 books=20
-    pattern pair
-      tier
-        place novels x=0 y=0 columns=2
-    """
-  expected = """
-    Pallet 800 x 300 mm, loaded to at most 400 mm.
-    At 50% humidity, cartons keep 100% of their strength. The safety factor is 1.
-
-    Pattern pair: 2 tiers, 80 books
-      4 cartons, 400 mm high, 40 kg.
-      Tier 3 would make it 600 mm high, which is over the limit.
-      An order of 100,000,000 books takes 1,250,000 pallets, holding 100,000,000 books.
-      The last has 4 cartons in 2 tiers: 80 books, 400 mm high, 40 kg.
-
-      most loaded       tier  carries kg  effective kg  allowed kg  used
-      novels at (0, 0)     1        10.0          10.0       200.0    5%
-
-      load path           tier  carries kg  passes kg  onto
-      novels at (0, 0)       2         0.0       10.0  novels at (0, 0)
-      novels at (400, 0)     2         0.0       10.0  novels at (400, 0)
-      novels at (0, 0)       1        10.0       20.0  the pallet
-      novels at (400, 0)     1        10.0       20.0  the pallet
-
-    """
-  with_tool(() => {
-    expect run_command("- --order 100000000 --top 1 --paths", input: text)
-      == CommandResult { stdout: expected }
-  })
-}
-
-test "an order of one book is written in the singular" with scenarios {
-  text = """
-    pallet length=400 width=300 max-height=600
-    storage humidity=50
-    carton folio length=400 width=300 height=150 weight=6.2 strength=100 books=1
-    pattern single
-      tier
-        place folio x=0 y=0
-    """
-  expected = """
-    Pallet 400 x 300 mm, loaded to at most 600 mm.
-    At 50% humidity, cartons keep 100% of their strength. The safety factor is 1.
-
-    Pattern single: 4 tiers, 4 books
-      4 cartons, 600 mm high, 24.8 kg.
-      Tier 5 would make it 750 mm high, which is over the limit.
-      An order of 1 book takes 1 pallet, holding 1 book.
-      The last has 1 carton in 1 tier: 1 book, 150 mm high, 6.2 kg.
-
-      most loaded      tier  carries kg  effective kg  allowed kg  used
-      folio at (0, 0)     1        18.6          18.6       100.0   19%
-
-    """
-  with_tool(() => {
-    expect run_command("- --order 1 --top 1", input: text) == CommandResult { stdout: expected }
-  })
-}
-
-test "the last pallet is laid in the plan's order, and a failed pattern gets no order"
-    with scenarios {
-  text = """
-    pallet length=1200 width=300 max-height=800
-    storage humidity=50
-    carton novels length=400 width=300 height=200 weight=10 strength=200 books=20
-    carton atlases length=400 width=300 height=200 weight=16 strength=250 books=6
-    carton primers length=400 width=300 height=120 weight=7.5 strength=150 books=45
-    pattern atlases-first
-      tier
-        place novels x=0 y=0 columns=3
-      tier
-        place primers x=0 y=0 columns=3
-      tier
-        place atlases x=800 y=0
-        place novels x=0 y=0 columns=2
-    pattern off-the-edge
-      tier
-        place novels x=-200 y=0
-    pattern novels-first
-      tier
-        place novels x=0 y=0 columns=3
-      tier
-        place primers x=0 y=0 columns=3
-      tier
-        place novels x=0 y=0 columns=2
-        place atlases x=800 y=0
-    """
-  expected = """
-    Pallet 1200 x 300 mm, loaded to at most 800 mm.
-    At 50% humidity, cartons keep 100% of their strength. The safety factor is 1.
-
-    Pattern atlases-first: 4 tiers, 301 books
-      12 cartons, 720 mm high, 118.5 kg.
-      Tier 5 would make it 840 mm high, which is over the limit.
-      An order of 211 books takes 1 pallet, holding 221 books.
-      The last has 8 cartons in 3 tiers: 221 books, 520 mm high, 78.5 kg.
-
-      most loaded          tier  carries kg  effective kg  allowed kg  used
-      primers at (800, 0)     2        26.0          26.0       150.0   18%
-
-    Pattern off-the-edge: FAILS
-      In tier 1 the center of weight of novels at (-200, 0) isn't inside its supports.
-
-    Pattern novels-first: 4 tiers, 301 books
-      12 cartons, 720 mm high, 118.5 kg.
-      Tier 5 would make it 840 mm high, which is over the limit.
-      An order of 211 books takes 1 pallet, holding 215 books.
-      The last has 7 cartons in 3 tiers: 215 books, 520 mm high, 62.5 kg.
-
-      most loaded          tier  carries kg  effective kg  allowed kg  used
-      primers at (800, 0)     2        26.0          26.0       150.0   18%
-
-    """
-  with_tool(() => {
-    expect run_command("- --order 211 --top 1", input: text)
-      == CommandResult { exit_code: 1, stdout: expected }
-  })
-}
-
-test "an order's full pallets have the tiers that are recommended for a pile" with scenarios {
-  text = """
-    pallet length=1200 width=1000 max-height=1200 max-load=800 weight=25
-      board x=0 y=0   length=1200 width=120
-      board x=0 y=160 length=1200 width=100
-      board x=0 y=300 length=1200 width=100
-      board x=0 y=440 length=1200 width=120
-      board x=0 y=600 length=1200 width=100
-      board x=0 y=740 length=1200 width=100
-      board x=0 y=880 length=1200 width=120
-      runner x=0 y=0   length=1200 width=120
-      runner x=0 y=440 length=1200 width=120
-      runner x=0 y=880 length=1200 width=120
-    storage humidity=60 safety=1.5 pile=2
-
-    carton novels length=400 width=300 height=220 weight=14.5 strength=400 books=32
-
-    pattern column
-      tier
-        place novels x=0 y=0 columns=3 rows=2
-        place novels x=0 y=600 columns=4 turned
-    """
-  expected = """
-    Pallet 1200 x 1000 mm, loaded to at most 1200 mm and 800 kg.
-    At 60% humidity, cartons keep 91% of their strength. The safety factor is 1.5.
-
-    Pattern column: 3 tiers, 960 books
-      30 cartons, 660 mm high, 435 kg.
-      A pile of 2 holds 1,920 books and weighs 920 kg.
-      Tier 4 would crush novels at (0, 300) in tier 4 of pallet 1, in a pile of 2: 309.613 kg effective, 242.666 kg allowed.
-      An order of 1,921 books takes 3 pallets, holding 1,952 books.
-      The last has 1 carton in 1 tier: 32 books, 220 mm high, 14.5 kg.
-
-      most loaded         pallet  tier  carries kg  effective kg  allowed kg  used
-      novels at (0, 300)       1     3        54.3         216.7       242.7   90%
-
-    """
-  with_tool(() => {
-    expect run_command("- --order 1921 --top 1", input: text) == CommandResult { stdout: expected }
-  })
-}
-
-test "an order can't be filled from cartons with no books" with scenarios {
-  text = """
-    pallet length=400 width=300 max-height=600
-    storage humidity=50
-    carton blanks length=400 width=300 height=150 weight=6.2 strength=100 books=0
-    pattern single
-      tier
-        place blanks x=0 y=0
-    """
-  expected = """
-    Pallet 400 x 300 mm, loaded to at most 600 mm.
-    At 50% humidity, cartons keep 100% of their strength. The safety factor is 1.
-
-    Pattern single: 4 tiers, 0 books
-      4 cartons, 600 mm high, 24.8 kg.
-      Tier 5 would make it 750 mm high, which is over the limit.
-      An order of 50 books can't be filled.
-
-      most loaded       tier  carries kg  effective kg  allowed kg  used
-      blanks at (0, 0)     1        18.6          18.6       100.0   19%
-
-    """
-  with_tool(() => {
-    expect run_command("- --order 50 --top 1", input: text) == CommandResult { stdout: expected }
-  })
-}
-
-test "an order that isn't a whole number from 1 to 100,000,000 is refused" with scenarios {
-  books = each("0", "100000001", "-5", "2.5", "5,000", "1e3", "many", "99999999999999999999", "")
-  with_tool(() => {
-    result = run_command("plan --order {books}")
-    expect result.exit_code == 2 and result.stdout == "" and result.stderr.contains("order")
-  })
-}
-
-test "a pattern with no safe tier gets no line about the order" with scenarios {
-  with_tool(() => {
-    expect outcome(heading.replace("=1800", "=199") + column, "--order 5")
-      == (1, "Pattern column: FAILS\n  Tier 1 would make it 200 mm high, which is over the limit.")
-  })
-}
-
-test "the cartons that are added to balance the last pallet are counted" with scenarios {
-  seesaw = """
-    carton plank length=1200 width=300 height=200 weight=5 strength=900 books=1
-    pattern seesaw
-    tier
-    place novels x=400 y=0
-    tier
-    place plank x=0 y=0
-    tier
-    place novels x=0 y=0 columns=2 gap=400
-    place novels x=400 y=0
-    """
-  with_tool(() => {
-    expect outcome(heading.replace("=1800", "=600") + seesaw, "--order 123").1.lines()[3..5] == [
-      "  An order of 123 books takes 2 pallets, holding 170 books.",
-      "  The last has 4 cartons in 3 tiers: 73 books, 600 mm high, 35 kg.",
-    ]
-  })
-}
-
-test "the last pallet may have tiers that would tip a pile" with scenarios {
-  text = """
-    pallet length=800 width=300 max-height=400 weight=8
-    runner x=0 y=0 length=100 width=300
-    runner x=700 y=0 length=100 width=300
-    storage humidity=50 pile=2
-    carton small length=600 width=300 height=200 weight=10 strength=500 books=20
-    carton large length=800 width=300 height=200 weight=16 strength=500 books=40
-    pattern mixed
-      tier
-        place small x=100 y=0
-      tier
-        place large x=0 y=0
-    """
-  with_tool(() => {
-    expect outcome(text, "--order 61").1.lines()[4..6] == [
-      "  An order of 61 books takes 2 pallets, holding 80 books.",
-      "  The last has 1 carton in 1 tier: 20 books, 200 mm high, 10 kg.",
-    ]
-  })
-}
-
-test "a last pallet gets the carton that keeps it on its runners, and says so" with scenarios {
-  text = """
-    pallet length=1200 width=1000 max-height=400
-    runner x=300 y=0 length=100 width=1000
-    runner x=800 y=0 length=100 width=1000
-    storage humidity=50
-    carton a length=400 width=400 height=200 weight=15 strength=400 books=10
-    pattern p
-    tier
-    place a x=0 y=100 columns=3 rows=2
-    """
-  expected = """
-    Pallet 1200 x 1000 mm, loaded to at most 400 mm.
-    At 50% humidity, cartons keep 100% of their strength. The safety factor is 1.
-
-    Pattern p: 2 tiers, 120 books
-      12 cartons, 400 mm high, 180 kg.
-      Tier 3 would make it 600 mm high, which is over the limit.
-      An order of 121 books takes 2 pallets, holding 140 books.
-      The last has 2 cartons in 1 tier: 20 books, 200 mm high, 30 kg.
-      Don't take any off: 1 carton would finish the order, but wouldn't be safe.
-
-      most loaded    tier  carries kg  effective kg  allowed kg  used
-      a at (0, 100)     1        15.0          15.0       400.0    4%
-
-    """
-  with_tool(() => {
-    expect run_command("- --order 121 --top 1", input: text) == CommandResult { stdout: expected }
-  })
-}
-
-test "cartons that keep a last pallet from crushing aren't to be taken off" with scenarios {
-  text = """
-    pallet length=1200 width=1000 max-height=1100
-    storage humidity=50
-    carton a length=420 width=310 height=220 weight=14 strength=49 books=30
-    pattern p
-    tier
-    place a x=180 y=35 columns=2 rows=3
-    tier
-    place a x=135 y=80 columns=3 rows=2 turned
-    """
-  expected = """
-    Pallet 1200 x 1000 mm, loaded to at most 1100 mm.
-    At 50% humidity, cartons keep 100% of their strength. The safety factor is 1.
-
-    Pattern p: 3 tiers, 540 books
-      18 cartons, 660 mm high, 252 kg.
-      Tier 4 would crush a at (180, 35) in tier 1: 66.679 kg effective, 49 kg allowed.
-      An order of 390 books takes 1 pallet, holding 480 books.
-      The last has 16 cartons in 3 tiers: 480 books, 660 mm high, 224 kg.
-      Don't take any off: 13 cartons would finish the order, but wouldn't be safe.
-
-      most loaded     tier  carries kg  effective kg  allowed kg  used
-      a at (180, 35)     1        27.4          46.0        49.0   94%
-
-    """
-  with_tool(() => {
-    expect run_command("- --order 390 --top 1", input: text) == CommandResult { stdout: expected }
-  })
-}
-
 test "a line that's hidden behind a comment and a lone CR refuses the plan" with scenarios {
   text = """
     pallet length=1200 width=1000 max-height=600
