@@ -10,6 +10,14 @@ pub const heading = """
 
   """
 
+// Two tiers of these cartons fit, in dry storage.
+pub const low_heading = """
+  pallet length=1200 width=1000 max-height=400
+  storage humidity=50
+  carton novels length=400 width=300 height=200 weight=10 strength=100 books=24
+
+  """
+
 pub const column = "pattern column\ntier\nplace novels x=0 y=0\n"
 
 pub fn with_tool(scene: fn()) {
@@ -108,17 +116,62 @@ test "each figure is in its own place, when no two are the same" with scenarios 
   expect run_on(text) == CommandResult { stdout: expected }
 }
 
+test "a plan in a folder may reach its load limit, but not pass it by two grams" with scenarios {
+  text = """
+    pallet length=1200 width=1000 max-height=1800 max-load=100
+    storage humidity=73 safety=1.25
+    carton novels length=400 width=300 height=200 weight=12.5 strength=150 books=24
+    carton atlases length=400 width=300 height=200 weight=50.001 strength=400 books=8
+    pattern at-the-limit
+      tier
+        place novels x=400 y=0
+        place novels x=-40 y=0
+    pattern too-heavy
+      tier
+        place atlases x=0 y=0 columns=2
+    """
+  expected = """
+    Pallet 1200 x 1000 mm, loaded to at most 1800 mm and 100 kg.
+    At 73% humidity, cartons keep 77.4% of their strength. The safety factor is 1.25.
+
+    Pattern at-the-limit: 4 tiers, 192 books
+      8 cartons, 800 mm high, 100 kg.
+      Tier 5 would make it weigh 125 kg, which is over the limit.
+
+      most loaded         tier  carries kg  effective kg  allowed kg  used
+      novels at (-40, 0)     1        37.5          55.6        92.9   60%
+      novels at (400, 0)     1        37.5          37.5        92.9   41%
+      novels at (400, 0)     2        25.0          25.0        92.9   27%
+      novels at (-40, 0)     2        25.0          25.0        92.9   27%
+      novels at (400, 0)     3        12.5          12.5        92.9   14%
+
+    Pattern too-heavy: FAILS
+      Tier 1 would make it weigh 100.002 kg, which is over the limit.
+
+    """
+  scenarios.run(main, autostart: false, files: [("plans/load.plan", text)], () => {
+    expect run_command("plans/load.plan") == CommandResult { exit_code: 1, stdout: expected }
+  })
+}
+
 test "lists the paths that weight takes down to the pallet" with scenarios {
   bridge =
     "pattern bridge\ntier\nplace novels x=0 y=0 columns=2 gap=100\ntier\nplace novels x=250 y=0\n"
-  expected = """
+  expect verdicts(low_heading + bridge, "--paths") == """
+    Pattern bridge: 2 tiers, 72 books
+      3 cartons, 400 mm high, 30 kg.
+      Tier 3 would make it 600 mm high, which is over the limit.
+
+      most loaded         tier  carries kg  effective kg  allowed kg  used
+      novels at (0, 0)       1         5.0          16.7       100.0   17%
+      novels at (500, 0)     1         5.0          16.7       100.0   17%
+
       load path           tier  carries kg  passes kg  onto
       novels at (250, 0)     2         0.0        5.0  novels at (0, 0)
                                                   5.0  novels at (500, 0)
       novels at (0, 0)       1         5.0       15.0  the pallet
       novels at (500, 0)     1         5.0       15.0  the pallet
     """
-  expect verdicts(heading.replace("=1800", "=400") + bridge, "--paths").ends_with(expected)
 }
 
 test "the tables round halves up, in a plan that's saved with CR LF" with scenarios {
@@ -147,6 +200,19 @@ test "the tables round halves up, in a plan that's saved with CR LF" with scenar
       b at (400, 0)     2         0.0       14.3  b at (400, 0)
       a at (0, 0)       1        14.4       28.7  the pallet
       b at (400, 0)     1        14.3       28.5  the pallet
+    """
+}
+
+test "only an LF ends a comment, and a byte order mark is skipped" with scenarios {
+  line_break = each("\u{c}", "\u{b}", "\u{85}", "\u{2028}", "\u{2029}")
+  comments = "# was\u{c}place novels x=400 y=0\n# or{line_break}place novels x=800 y=0\r \n"
+  expect verdicts("\u{feff}" + low_heading + column + comments, "") == """
+    Pattern column: 2 tiers, 48 books
+      2 cartons, 400 mm high, 20 kg.
+      Tier 3 would make it 600 mm high, which is over the limit.
+
+      most loaded       tier  carries kg  effective kg  allowed kg  used
+      novels at (0, 0)     1        10.0          10.0       100.0   10%
     """
 }
 

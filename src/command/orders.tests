@@ -186,6 +186,22 @@ test "the cartons that are added to balance the last pallet are counted" with sc
   ]
 }
 
+test "a last pallet that would tip its cartons says not to take any off" with scenarios {
+  text =
+    heading.replace("=1800", "=600").replace("=80", "=50").replace("strength=100", "strength=500")
+  expect verdicts(text + seesaw, "--order 123 --top 1") == """
+    Pattern seesaw: 3 tiers, 97 books
+      5 cartons, 600 mm high, 45 kg.
+      Tier 4 would make it 800 mm high, which is over the limit.
+      An order of 123 books takes 2 pallets, holding 170 books.
+      The last has 4 cartons in 3 tiers: 73 books, 600 mm high, 35 kg.
+      Don't take any off: 3 cartons would finish the order, but wouldn't be safe.
+
+      most loaded      tier  carries kg  effective kg  allowed kg  used
+      plank at (0, 0)     2        30.0          90.0       900.0   10%
+    """
+}
+
 test "a last pallet gets the carton that keeps it on its runners, and says so" with scenarios {
   text = """
     pallet length=1200 width=1000 max-height=400

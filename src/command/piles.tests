@@ -152,3 +152,20 @@ test "a number of tiers that tips a pile doesn't end the search" with scenarios 
       Tier 1 would tip over a pile of 2.
     """
 }
+
+test "a pile that's too near to tipping with one tier fails the pattern" with scenarios {
+  text = """
+    pallet length=800 width=300 max-height=600 weight=10
+    runner x=0 y=0 length=100 width=300
+    runner x=350 y=0 length=150 width=300
+    storage humidity=50 pile=2
+    carton novels length=400 width=300 height=200 weight=10 strength=100 books=24
+    pattern balanced
+      tier
+        place novels x=100 y=0
+    """
+  expect verdicts(text, "") == """
+    Pattern balanced: FAILS
+      Tier 1 would leave a pile of 2 too near to tipping for its loads to be worked out.
+    """
+}

@@ -1,6 +1,6 @@
 // Tests of the whole command on plans and options that it refuses.
 import server/scenarios { CommandResult, run_command }
-import ../main { column, heading, run_on, with_tool }
+import ../main { column, heading, low_heading, run_on, with_tool }
 
 fn refused(message: Str) -> CommandResult {
   CommandResult { exit_code: 2, stderr: "pallet: {message}\n" }
@@ -10,6 +10,16 @@ test "a refused plan prints no advice" with scenarios {
   expect run_on(heading + column + "place novels x=399 y=0")
     == refused("line 7: novels at (399, 0) overlaps novels at (0, 0)")
   expect run_on(heading) == refused("the plan has no pattern")
+}
+
+test "a turned carton that overlaps by a square millimeter is refused" with scenarios {
+  expect run_on(low_heading + column + "place novels x=399 y=299 turned")
+    == refused("line 7: novels at (399, 299) overlaps novels at (0, 0)")
+}
+
+test "a misspelled word is named, and not the overlap that it causes" with scenarios {
+  expect run_on(low_heading + column + "place novels x=-300 y=0 turnd")
+    == refused("line 7: place has an unknown or repeated word: turnd")
 }
 
 test "a missing file and a wrong option are refused" with scenarios {

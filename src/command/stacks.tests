@@ -38,6 +38,41 @@ test "says what stops the stack" with scenarios {
     == "Pattern column: FAILS\n  Tier 1 would make it weigh 10 kg, which is over the limit."
 }
 
+test "a stack on an edge stops, and a pattern that can't stand on itself fails" with scenarios {
+  text = """
+    pallet length=1200 width=1000 max-height=800
+    storage humidity=50
+    carton novels length=400 width=300 height=200 weight=10 strength=9000 books=24
+    pattern on-an-edge
+      tier
+        place novels x=0 y=0
+      tier
+        place novels x=150 y=0
+      tier
+        place novels x=250 y=0
+      tier
+        place novels x=100 y=0
+    pattern no-repeat
+      tier
+        place novels x=0 y=0
+      tier
+        place novels x=150 y=0
+      tier
+        place novels x=300 y=0
+    """
+  expect verdicts(text) == """
+    Pattern on-an-edge: 2 tiers, 48 books
+      2 cartons, 400 mm high, 20 kg.
+      Tier 3 would leave it too near to tipping for its loads to be worked out.
+
+      most loaded       tier  carries kg  effective kg  allowed kg  used
+      novels at (0, 0)     1        10.0          53.3      9000.0    1%
+
+    Pattern no-repeat: FAILS
+      In tier 4, where the pattern starts again, the center of weight of novels at (0, 0) isn't inside its supports.
+    """
+}
+
 test "an unsupported carton is named with its own tier" with scenarios {
   expect verdicts(strong_column([0, 100, 300]), "--paths") == """
     Pattern strong: FAILS
