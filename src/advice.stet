@@ -8,6 +8,9 @@ import ./stack { Block, Stack }
 import ./storage { Storage }
 import ./support { Unsupported }
 import ./units { Pallets }
+import ./floor_pallet
+import ./upper_pallet
+import ./toppling
 
 // What's wrong with a stack on a single pallet, or else with a pile of that many pallets.
 pub type Obstacle =
@@ -133,7 +136,7 @@ pub fn assess(pallet: Pallet, storage: Storage, pattern: Pattern, tiers: Size) -
   }
 
   claim if result is :safe(_) {
-    support.stays_on_runners(pallet, stack.cartons_in(pattern, tiers, 1))
+    floor_pallet.stays_on_runners(pallet, stack.cartons_in(pattern, tiers, 1))
   }
 
   claim if result is :unsafe(:crushes(load)) { not is_borne(storage, load) }
@@ -148,7 +151,7 @@ pub fn assess(pallet: Pallet, storage: Storage, pattern: Pattern, tiers: Size) -
     :unsafe(:unsettled) => loads.solve(whole) fails :unsettled
     :unsafe(:tips_pallet) => loads.solve(whole) returns solved
       and (every load in solved { is_borne(storage, load) })
-      and not support.stays_on_runners(pallet, stack.cartons_in(pattern, tiers, 1))
+      and not floor_pallet.stays_on_runners(pallet, stack.cartons_in(pattern, tiers, 1))
     :unsafe(:too_tall(height)) => height == height_of(pattern, tiers) and height > pallet.max_height
     :unsafe(:too_heavy(weight)) =>
       weight == weight_of(pattern, tiers) and pallet.max_load is some(limit) and weight > limit
@@ -166,14 +169,14 @@ pub fn assess(pallet: Pallet, storage: Storage, pattern: Pattern, tiers: Size) -
   }
 
   if worst_crushed(storage, found) is some(worst) { return :unsafe(:crushes(worst)) }
-  if support.is_on_runners(pallet, built.blocks) { :safe(found) } else { :unsafe(:tips_pallet) }
+  if floor_pallet.is_upright(pallet, built.blocks) { :safe(found) } else { :unsafe(:tips_pallet) }
 }
 
 // The verdict alone. It's much quicker for a stack that tips, since no carton has to be named.
 pub fn is_safe(pallet: Pallet, storage: Storage, pattern: Pattern, tiers: Size) -> Bool {
   claim if result { assess(pallet, storage, pattern, tiers) is :safe(_) }
   claim if result {
-    support.stays_on_runners(pallet, stack.cartons_in(pattern, tiers, 1))
+    floor_pallet.stays_on_runners(pallet, stack.cartons_in(pattern, tiers, 1))
   }
 
   claim if assess(pallet, storage, pattern, tiers) returns verdict {
@@ -182,7 +185,7 @@ pub fn is_safe(pallet: Pallet, storage: Storage, pattern: Pattern, tiers: Size) 
 
   if limit_passed(pallet, add_up(pattern, tiers)) is not none { return false }
   built = Stack(pallet, pattern, tiers)
-  if not support.is_on_runners(pallet, built.blocks) { return false }
+  if not floor_pallet.is_upright(pallet, built.blocks) { return false }
   found = loads.solve(built) catch _ { return false }
   worst_crushed(storage, found) is none
 }
@@ -220,8 +223,10 @@ fn assess_pile(
 
   // Each verdict has its grounds, so a pile that stands and bears its loads is never turned down.
   spec whole = Stack(pallet, pattern, tiers, pallets)
-  spec is_held =
-    support.cannot_topple(pallet.outline(), support.supports_of_pallet(pallet, pattern, tiers))
+  spec is_held = toppling.cannot_topple(
+    pallet.outline(),
+    upper_pallet.supports_on_top_tier(pallet, pattern, tiers),
+  )
   claim match result {
     :safe(found) => is_held and loads.solve(whole) returns solved and solved == found
     :unsafe(:in_pile(size, fault)) => size == pallets and match fault {
@@ -235,7 +240,7 @@ fn assess_pile(
     :unsafe(_) => false
   }
 
-  if not support.is_pallet_supported(pallet, pattern, tiers) {
+  if not upper_pallet.rests_on_top_tier(pallet, pattern, tiers) {
     return :unsafe(:in_pile(pallets, :tips))
   }
 
@@ -382,7 +387,7 @@ pub fn advise(pallet: Pallet, storage: Storage, pattern: Pattern) -> Advice {
   // Nobody is told to lay a tier that tips the pallet off its runners.
   claim if result is :stack(best) {
     every tiers in 1..=best.tiers {
-      support.stays_on_runners(pallet, stack.cartons_in(pattern, tiers, 1))
+      floor_pallet.stays_on_runners(pallet, stack.cartons_in(pattern, tiers, 1))
     }
   }
 
@@ -410,7 +415,7 @@ pub fn advise(pallet: Pallet, storage: Storage, pattern: Pattern) -> Advice {
 fn tallest_alone(pallet: Pallet, storage: Storage, pattern: Pattern) -> Recommendation {
   claim every tiers in 1..=result.tiers { assess(pallet, storage, pattern, tiers) is :safe(_) }
   claim every tiers in 1..=result.tiers {
-    support.stays_on_runners(pallet, stack.cartons_in(pattern, tiers, 1))
+    floor_pallet.stays_on_runners(pallet, stack.cartons_in(pattern, tiers, 1))
   }
 
   claim assess(pallet, storage, pattern, result.tiers + 1) == :unsafe(result.obstacle)

@@ -8,6 +8,7 @@ import ./samples {
 import ./statics
 import ./storage { Humidity }
 import ./units { Grams, Position }
+import ./toppling
 
 fn recommended(
   tiers: [List<Placement>],
@@ -222,7 +223,7 @@ fn is_safe_model(
   built = Stack(pallet, pattern, tiers, pallets)
   for at, block in built.blocks {
     under = built.patches.filter(patch => patch.upper == at).map(patch => patch.area)
-    if not support.is_supported(block.footprint(), under) { return false }
+    if not toppling.is_center_over_supports(block.footprint(), under) { return false }
   }
 
   found = loads.solve(built) catch _ { return false }

@@ -4,6 +4,7 @@ import ./statics
 import ./support
 import ./units { Grams, Length, Position }
 import ./samples { novels, pattern_of, place, random_loaded_pallet, random_pattern, roomy_pallet }
+import ./toppling
 
 // Each tier is used once.
 fn stack_of(tiers: [List<Placement>]) -> Stack {
@@ -124,7 +125,7 @@ fn precarious_pattern(edit rng: random.Rng) -> Pattern {
     for _ in 0..12 {
       carton = Carton { ..novels, weight: 10.pow(rng.between(1, 5)) * rng.between(1, 9) }
       placement = place(rng.between(-200, 600), rng.between(-150, 450), carton)
-      if not support.is_supported(placement.footprint(), supports) { continue }
+      if not toppling.is_center_over_supports(placement.footprint(), supports) { continue }
       if edit tier is some(started) {
         started.add(placement) catch _ {}
       } else {

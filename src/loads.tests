@@ -5,7 +5,7 @@ import ./samples {
   novels, pattern_of, place, placement_of, random_loaded_pallet, random_pattern, region_of,
   roomy_pallet,
 }
-import ./support
+import ./upper_pallet
 
 // Each carton's carried and effective loads, with each tier of the pattern used once.
 fn figures(tiers: [List<Placement>]) -> List<(Int, Int)> {
@@ -84,7 +84,7 @@ fn random_pile(edit rng: random.Rng) -> Stack {
   loop {
     (pallet, pattern) = random_loaded_pallet(edit rng)
     tiers = rng.between(1, 3)
-    if support.is_pallet_supported(pallet, pattern, tiers) {
+    if upper_pallet.rests_on_top_tier(pallet, pattern, tiers) {
       return Stack(pallet, pattern, tiers, rng.between(1, 4))
     }
   }

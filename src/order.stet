@@ -5,7 +5,7 @@ import ./advice { Totals, books_of }
 import ./layout { Pallet, Pattern }
 import ./stack
 import ./storage { Storage }
-import ./support
+import ./floor_pallet
 
 pub type Quantity = Int where 1 <= it <= 100_000_000
 
@@ -38,7 +38,7 @@ pub fn fill(
   }
 
   proved require every count in 1..=tiers {
-    support.stays_on_runners(pallet, stack.cartons_in(pattern, count, 1))
+    floor_pallet.stays_on_runners(pallet, stack.cartons_in(pattern, count, 1))
   }
 
   spec full = stack.cartons_in(pattern, tiers, 1)
@@ -73,7 +73,7 @@ pub fn fill(
 
   // They don't tip the pallet off its runners.
   claim if result is some(sent) {
-    support.stays_on_runners(pallet, full[..sent.last.totals.cartons])
+    floor_pallet.stays_on_runners(pallet, full[..sent.last.totals.cartons])
   }
 
   // With any fewer, the order would be short or the last pallet unsafe.
@@ -135,7 +135,7 @@ fn last_pallet(pallet: Pallet, storage: Storage, pattern: Pattern, books: Int) -
     or advice.assess(pallet, storage, pattern.cut_short(result.tiers, result.on_top), result.tiers)
       is :safe(_)
   claim result.on_top == pattern.tier_at(result.tiers - 1).placements.size
-    or support.stays_on_runners(
+    or floor_pallet.stays_on_runners(
       pallet,
       stack.cartons_in(pattern.cut_short(result.tiers, result.on_top), result.tiers, 1),
     )

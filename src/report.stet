@@ -1,13 +1,13 @@
 // Puts the advice into words. Tiers and pallets are numbered from 1, at the bottom.
-import unicode
 import ./advice { Advice, Recommendation }
+import ./columns { Column, indented_table }
 import ./layout { Pallet, Pattern }
 import ./loads { Load }
 import ./order { Order, Shipment }
 import ./stack { Block }
 import ./storage { Storage, permille_kept }
 import ./support { Unsupported }
-import ./units { Kilograms }
+import ./units { Kilograms, Pallets }
 
 pub fn conditions(pallet: Pallet, storage: Storage) -> List<Text> {
   load_limit = if pallet.max_load is some(grams) { " and {exact_kg(grams)}" } else { "" }
@@ -113,18 +113,16 @@ pub fn verdict(
   }
 
   match found {
-    :unsupported(carton) => [
-      "Pattern {pattern.name}: FAILS",
-      "  {why_unsupported(pattern, carton)}",
-    ]
-    :stack(best) if best.tiers == 0 => [
-      "Pattern {pattern.name}: FAILS",
-      "  {why_no_more(best, storage)}",
-    ]
+    :unsupported(carton) => failure(pattern, why_unsupported(pattern, carton))
+    :stack(best) if best.tiers == 0 => failure(pattern, why_no_more(best, storage))
     :stack(best) => summary(pattern, best, storage)
       + order_lines(ordered)
       + most_loaded(best.loads, storage, listed)
   }
+}
+
+fn failure(pattern: Pattern, reason: Str) -> List<Text> {
+  ["Pattern {pattern.name}: FAILS", "  {reason}"]
 }
 
 fn why_unsupported(pattern: Pattern, carton: Unsupported) -> Text {
@@ -202,58 +200,45 @@ fn most_loaded(loads: [Load], storage: Storage, listed: Int) -> List<Text> {
     loads.filter(load => load.effective > 0).sorted_by(load => -advice.share_used(storage, load))
   if ranked.is_empty() { return [] }
 
-  var rows: List<List<Text>> = [
-    ["most loaded", "pallet", "tier", "carries kg", "effective kg", "allowed kg", "used"],
-  ]
-  for load in ranked.first_items(listed) {
-    allowed = advice.allowed_load(storage, load)
-    rows.push([
-      name_of(load.block),
-      "{load.block.pallet}",
-      "{load.block.tier}",
-      rounded_kg(load.carried),
-      rounded_kg(load.effective),
-      rounded_kg(allowed),
-      "{(100 * load.effective).ceil_div(allowed)}%",
-    ])
-  }
-
-  indented_table(rows, [:left, :right, :right, :right, :right, :right, :right], storage)
+  shown = ranked.first_items(listed)
+  var columns = block_columns("most loaded", shown, storage.pile)
+  columns.push(Column("effective kg", :right, shown.map(load => rounded_kg(load.effective))))
+  columns.push(Column("allowed kg", :right, shown.map(load => allowed_kg(load, storage))))
+  columns.push(Column("used", :right, shown.map(load => percent_used(load, storage))))
+  indented_table(columns)
 }
 
-// Every block from the top down, with the weight that it passes to each of its supports.
+fn allowed_kg(load: Load, storage: Storage) -> Text {
+  rounded_kg(advice.allowed_load(storage, load))
+}
+
+fn percent_used(load: Load, storage: Storage) -> Text {
+  "{(100 * load.effective).ceil_div(advice.allowed_load(storage, load))}%"
+}
+
+// Every block from the top down, with a row for the weight that it passes to each of its supports.
 pub fn load_paths(loads: [Load], storage: Storage) -> List<Text> {
-  var rows: List<List<Text>> = [["load path", "pallet", "tier", "carries kg", "passes kg", "onto"]]
-  for load in loads.sorted_by(load => (-load.block.pallet, -load.block.tier)) {
-    for at, share in load.shares {
-      upper: List<Text> = if at > 0 {
-        ["", "", "", ""]
-      } else {
-        [name_of(load.block), "{load.block.pallet}", "{load.block.tier}", rounded_kg(load.carried)]
-      }
+  from_top = loads.sorted_by(load => (-load.block.pallet, -load.block.tier))
+  rows: List<Size> = from_top.map(load => load.shares.size)
+  var columns = block_columns("load path", from_top, storage.pile)
+  for edit column in columns { column.spread(rows) }
 
-      onto = if share.onto is some(block) { name_of(block) } else { "the pallet" }
-      rows.push(upper + [rounded_kg(share.grams), onto])
-    }
-  }
-
-  indented_table(rows, [:left, :right, :right, :right, :right, :left], storage)
+  shares = from_top.flat_map(load => load.shares)
+  columns.push(Column("passes kg", :right, shares.map(share => rounded_kg(share.grams))))
+  columns.push(Column("onto", :left, shares.map(it => it.onto.map(name_of) else "the pallet")))
+  indented_table(columns)
 }
 
-// Each table's second column is the pallet, which is left out if there's no pile.
-fn indented_table(
-  take rows: List<List<Text>>,
-  take alignments: List<unicode.Align>,
-  storage: Storage,
-) -> List<Text> {
-  if storage.pile == 1 {
-    for edit row in rows { _ = row.remove(1) }
-    _ = alignments.remove(1)
+// The columns that both tables begin with, which say where each block is and what it carries.
+fn block_columns(heading: Str, loads: [Load], pile: Pallets) -> List<Column> {
+  var columns = [Column(heading, :left, loads.map(load => name_of(load.block)))].list()
+  if pile > 1 {
+    columns.push(Column("pallet", :right, loads.map(load => "{load.block.pallet}")))
   }
 
-  var lines: List<Text> = [""]
-  for line in unicode.format_table(rows, alignments).lines() { lines.push("  {line}") }
-  lines
+  columns.push(Column("tier", :right, loads.map(load => "{load.block.tier}")))
+  columns.push(Column("carries kg", :right, loads.map(load => rounded_kg(load.carried))))
+  columns
 }
 
 fn name_of(block: Block) -> Text {

@@ -7,6 +7,7 @@ import ./stack { Block }
 import ./storage { Storage }
 import ./support
 import ./units { Grams, Length, Position }
+import ./upper_pallet
 
 pub const novels = Carton {
   name: "novels",
@@ -84,7 +85,7 @@ pub fn random_loaded_pallet(edit rng: random.Rng) -> (Pallet, Pattern) {
 
     pattern = random_pattern(edit rng)
     if support.find_unsupported(pallet, pattern, 1) is none
-        and support.is_pallet_supported(pallet, pattern, 1) {
+        and upper_pallet.rests_on_top_tier(pallet, pattern, 1) {
       return (pallet, pattern)
     }
   }

@@ -1,10 +1,5 @@
-// Finds the direction in which an unsupported carton can fall.
-part of support
-
-// Whether it's a direction in which no corner lies past the center.
-spec fn is_open(corners: [Offset], way: Direction) -> Bool {
-  (way.x != 0 or way.y != 0) and every corner in corners { not corner.is_toward(way) }
-}
+// Finds the direction in which no corner lies past the center.
+part of hull
 
 // Positive if `to` is counterclockwise from `from` (if `side` is 1) or clockwise (if it's -1).
 spec fn turn(from: Offset, to: Offset, side: Int) -> Int { side * (from.x * to.y - from.y * to.x) }
