@@ -292,7 +292,7 @@ pub fn advise(pallet: Pallet, storage: Storage, pattern: Pattern) -> Advice {
 
   // A pattern fails as unsupported if a carton in it can fall, and only then.
   claim match result {
-    :unsupported(found) => needs_support(pallet, pattern, found.level)
+    :unsupported(found) => needs_support(pallet, pattern, found.tier - 1)
       and support.is_lowest_unsupported(pallet, pattern, found)
     :stack(_) => every level: Size {
       if needs_support(pallet, pattern, level) {

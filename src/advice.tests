@@ -93,7 +93,7 @@ test "a pattern only has to stand on itself if there's room to repeat it" {
   expect advise(Pallet { ..roomy_pallet, max_height: 599 }, dry, bridge)
     is :stack(Recommendation { tiers: 2, .. })
   expect advise(Pallet { ..roomy_pallet, max_height: 600 }, dry, bridge)
-    is :unsupported(Unsupported { level: 2, .. })
+    is :unsupported(Unsupported { tier: 3, .. })
 }
 
 test "damper storage never gives more tiers, and the books add up" (

@@ -171,18 +171,18 @@ fn rate_of_descent(stack: Stack, bed: Bed, squeezes: [Plane], moves: [Plane]) ->
 // more work than that weight times their deepest squeeze. If gravity does more, no balance exists.
 fn shows_tipping(stack: Stack, moves: [Plane], changes: [Plane]) -> Bool {
   top = stack.blocks.last() else return false
-  var depths = List.filled(stack.level_of(top) + 1, 0.0)
+  var depths = List.filled(stack.layer_of(top) + 1, 0.0)
   for at, patch in stack.patches {
-    level = stack.level_of(stack.blocks[patch.upper])
-    depths[level] = max(depths[level], contact.peak_pressure(patch.area, changes[at]))
+    layer = stack.layer_of(stack.blocks[patch.upper])
+    depths[layer] = max(depths[layer], contact.peak_pressure(patch.area, changes[at]))
   }
 
-  for level in 1..depths.size { depths[level] += depths[level - 1] }
+  for layer in 1..depths.size { depths[layer] += depths[layer - 1] }
 
   var excess_work = 0.0
   for at, block in stack.blocks {
     rounding = tolerance * moves[at].z.abs()
-    excess_work += F64(block.weight()) * (moves[at].z - rounding - depths[stack.level_of(block)])
+    excess_work += F64(block.weight()) * (moves[at].z - rounding - depths[stack.layer_of(block)])
   }
 
   excess_work > 0.0

@@ -83,7 +83,7 @@ pub fn Tier.add(edit self, placement: Placement) {
 // Tiers from the bottom up. A taller stack starts again from the first.
 pub data Pattern { name: Text, tiers: List<Tier> } where tiers.size > 0
 
-// The tier at a level of the stack, where level 0 is on the pallet.
+// A level is always the number of tiers below, so tier 1 is at level 0.
 pub fn Pattern.tier_at(self, level: Size) -> read Tier { @tiers[level % @tiers.size] }
 
 // A pattern for a stack of that many tiers, with just the first `on_top` cartons of the highest.

@@ -126,10 +126,10 @@ fn failure(pattern: Pattern, reason: Str) -> List<Text> {
 }
 
 fn why_unsupported(pattern: Pattern, carton: Unsupported) -> Text {
-  place = if carton.level == pattern.tiers.size {
-    "tier {carton.level + 1}, where the pattern starts again,"
+  place = if carton.tier == pattern.tiers.size + 1 {
+    "tier {carton.tier}, where the pattern starts again,"
   } else {
-    "tier {carton.level + 1}"
+    "tier {carton.tier}"
   }
 
   "In {place} the center of weight of {carton.placement} isn't inside its supports."

@@ -240,8 +240,9 @@ fn add_patches(edit patches: List<Patch>, upper: Size, lower: Size?, contact: Re
   patches.append(contact.parts.map(area => Patch { upper, lower, area }))
 }
 
-// How high a block is in the whole pile, where each upper pallet counts as a tier.
-pub fn Stack.level_of(self, block: Block) -> Int { (block.pallet - 1) * (@tiers + 1) + block.tier }
+// Which layer of the whole pile a block is in, from 1. Each tier is one, and so is each upper
+// pallet.
+pub fn Stack.layer_of(self, block: Block) -> Int { (block.pallet - 1) * (@tiers + 1) + block.tier }
 
 // The rest of the stack, when its first `count` blocks are held as still as the deck.
 pub fn Stack.holding(self, count: Size) -> Stack {

@@ -50,7 +50,7 @@ test "each pallet of a pile starts the pattern afresh" {
   pattern = pattern_of([[place(0, 0)], [place(10, 0)]])
   stack = Stack(Pallet { ..roomy_pallet, weight: 8000 }, pattern, 3, 3)
   expect stack.blocks.map(block => block.footprint().left) == [0, 10, 0, 0, 0, 10, 0, 0, 0, 10, 0]
-  expect stack.blocks.map(block => stack.level_of(block)) == [1, 2, 3, 4, 5, 6, 7, 8, 9, 10, 11]
+  expect stack.blocks.map(block => stack.layer_of(block)) == [1, 2, 3, 4, 5, 6, 7, 8, 9, 10, 11]
 }
 
 test "a carton that's held still supports others as the deck does" {

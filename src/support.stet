@@ -18,7 +18,8 @@ pub fn supports_under(pallet: Pallet, pattern: Pattern, level: Size) -> List<Rec
   pattern.tier_at(level - 1).placements.map(placement => placement.footprint())
 }
 
-pub data Unsupported { level: Size, placement: Placement }
+// The lowest tier is 1.
+pub data Unsupported { tier: Size, placement: Placement } where tier > 0
 
 pub spec fn is_level_supported(pallet: Pallet, pattern: Pattern, level: Size) -> Bool {
   every placement in pattern.tiers[level % pattern.tiers.size].placements {
@@ -26,11 +27,12 @@ pub spec fn is_level_supported(pallet: Pallet, pattern: Pattern, level: Size) ->
   }
 }
 
-// The carton is in the pattern at that level, it can fall, and none below it can.
+// The carton is in that tier of the pattern, it can fall, and none below it can.
 pub spec fn is_lowest_unsupported(pallet: Pallet, pattern: Pattern, found: Unsupported) -> Bool {
-  pattern.tiers[found.level % pattern.tiers.size].placements.has(found.placement)
-    and not cannot_topple(found.placement.footprint(), supports_under(pallet, pattern, found.level))
-    and every level in 0..found.level { is_level_supported(pallet, pattern, level) }
+  level = Size(found.tier - 1)
+  pattern.tiers[level % pattern.tiers.size].placements.has(found.placement)
+    and not cannot_topple(found.placement.footprint(), supports_under(pallet, pattern, level))
+    and every lower in 0..level { is_level_supported(pallet, pattern, lower) }
 }
 
 // The lowest carton whose center is outside its supports, in a stack of that many tiers.
@@ -40,14 +42,14 @@ pub fn find_unsupported(pallet: Pallet, pattern: Pattern, tiers: Size) -> Unsupp
   }
 
   claim if result is some(found) {
-    found.level < tiers and is_lowest_unsupported(pallet, pattern, found)
+    found.tier <= tiers and is_lowest_unsupported(pallet, pattern, found)
   }
 
   for level in 0..tiers {
     supports = supports_under(pallet, pattern, level)
     for placement in pattern.tier_at(level).placements {
       if not is_center_over_supports(placement.footprint(), supports) {
-        return Unsupported { level, placement }
+        return Unsupported { tier: level + 1, placement }
       }
     }
   }
