@@ -1,12 +1,13 @@
 // Decides how many tiers of a pattern a pallet can safely hold, alone and in a pile.
-part proofs/advice
-
 import ./balance
 import ./layout { Pallet, Pattern }
 import ./loads { Load }
 import ./stack { Block, Stack }
 import ./storage { Storage }
 import ./support { Unsupported }
+import ./totals {
+  PileTotals, Totals, add_up, add_up_pile, books_in, books_of, height_of, weight_of,
+}
 import ./units { Pallets }
 import ./floor_pallet
 import ./upper_pallet
@@ -26,11 +27,6 @@ pub type PileFault = crushes(Load) | tips | unsettled
 
 pub type Assessment = safe(List<Load>) | unsafe(Obstacle)
 
-pub data Totals { cartons: Int = 0, books: Int = 0, height: Int = 0, weight: Int = 0 }
-
-// The weight counts every pallet's own.
-pub data PileTotals { books: Int, weight: Int }
-
 // `totals` are of one pallet, and `loads` of the whole pile. `obstacle` is what's wrong with one
 // more tier.
 pub data Recommendation {
@@ -43,64 +39,9 @@ pub data Recommendation {
 
 pub type Advice = unsupported(Unsupported) | stack(Recommendation)
 
-pub spec fn books_in(pattern: Pattern, tiers: Int) -> Int {
-  range_list(0, tiers)
-    .sum(level => pattern.tiers[level % pattern.tiers.size].placements.sum(it => it.carton.books))
-}
-
-pub spec fn books_of(block: Block) -> Int {
-  if block.body is :carton(placement) { placement.carton.books } else { 0 }
-}
-
-pub spec fn weight_of(pattern: Pattern, tiers: Int) -> Int {
-  range_list(0, tiers)
-    .sum(level => pattern.tiers[level % pattern.tiers.size].placements.sum(it => it.carton.weight))
-}
-
-pub spec fn height_of(pattern: Pattern, tiers: Int) -> Int {
-  range_list(0, tiers)
-    .sum(level => pattern.tiers[level % pattern.tiers.size].placements[0].carton.height)
-}
-
 // Every tier that staff listed has to be supported, and so do the repeats that there's room for.
 spec fn needs_support(pallet: Pallet, pattern: Pattern, level: Int) -> Bool {
   level < pattern.tiers.size or height_of(pattern, level + 1) <= pallet.max_height
-}
-
-pub fn add_up(pattern: Pattern, tiers: Size) -> Totals {
-  claim result.cartons == stack.cartons_in(pattern, tiers, 1).size
-  claim result.books == books_in(pattern, tiers)
-  claim result.weight == weight_of(pattern, tiers)
-  claim result.height == height_of(pattern, tiers)
-
-  var totals = Totals {}
-  for level in 0..tiers {
-    invariant totals.height == height_of(pattern, level)
-
-    tier = pattern.tier_at(level)
-    totals.cartons += tier.placements.size
-    totals.books += tier.placements.sum(it => Int(it.carton.books))
-    totals.weight += tier.placements.sum(it => Int(it.carton.weight))
-    totals.height += tier.height()
-  }
-
-  totals
-}
-
-fn add_up_pile(pallet: Pallet, each_load: Totals, pallets: Pallets) -> PileTotals {
-  empty = pallet.weight else panic("a pallet that's piled has a weight")
-  PileTotals { books: pallets * each_load.books, weight: pallets * (each_load.weight + empty) }
-}
-
-fn tiers_that_fit(pallet: Pallet, pattern: Pattern) -> Size {
-  claim height_of(pattern, result) <= pallet.max_height < height_of(pattern, result + 1)
-  claim every count: Size {
-    (height_of(pattern, count) <= pallet.max_height) == (count <= result)
-  }
-
-  var tiers: Size = 0
-  while add_up(pattern, tiers + 1).height <= pallet.max_height { tiers += 1 }
-  tiers
 }
 
 // How near a loaded carton is to crushing. It's infinite for one that's allowed no load at all.
@@ -398,7 +339,7 @@ pub fn advise(pallet: Pallet, storage: Storage, pattern: Pattern) -> Advice {
     }
   }
 
-  room = tiers_that_fit(pallet, pattern)
+  room = totals.tiers_that_fit(pallet, pattern)
   if support.find_unsupported(pallet, pattern, max(room, pattern.tiers.size)) is some(carton) {
     return :unsupported(carton)
   }
@@ -406,7 +347,7 @@ pub fn advise(pallet: Pallet, storage: Storage, pattern: Pattern) -> Advice {
   alone = tallest_alone(pallet, storage, pattern)
   if storage.pile == 1 { return :stack(alone) }
   piled = tallest_in_pile(pallet, storage, pattern, alone)
-  proof pile_adds_up(pallet, pattern, piled.tiers, storage.pile)
+  proof totals.pile_adds_up(pallet, pattern, piled.tiers, storage.pile)
   :stack(piled)
 }
 

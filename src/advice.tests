@@ -238,7 +238,7 @@ test "the advice for a pile is the best of trying every number of tiers in every
   (pallet, pattern) = random_loaded_pallet(edit rng)
   storage = Storage { humidity: rng.between(50, 80), pile: rng.between(2, 4) }
   var expected = 0
-  for tiers in 1..=tiers_that_fit(pallet, pattern) {
+  for tiers in 1..=totals.tiers_that_fit(pallet, pattern) {
     if not is_safe_model(pallet, storage, pattern, tiers, 1) { break }
     if every pallets in 2..=storage.pile {
       is_safe_model(pallet, storage, pattern, tiers, pallets)

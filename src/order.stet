@@ -1,10 +1,11 @@
 // Works out the pallets that an order of books takes, and what goes on the last.
 part proofs/order
 
-import ./advice { Totals, books_of }
+import ./advice
 import ./layout { Pallet, Pattern }
 import ./stack
 import ./storage { Storage }
+import ./totals { Totals, add_up, books_of, height_of }
 import ./floor_pallet
 
 pub type Quantity = Int where 1 <= it <= 100_000_000
@@ -22,7 +23,7 @@ pub data Order { books: Quantity, shipment: Shipment? }
 // The books in a stack of that many tiers, with just the first `on_top` cartons of the highest.
 spec fn books_up_to(pattern: Pattern, tiers: Int, on_top: Int) -> Int {
   top = pattern.tiers[(tiers - 1).floor_mod(pattern.tiers.size)].placements
-  advice.books_in(pattern, tiers - 1) + top[..on_top.clamp(0, top.size)].sum(it => it.carton.books)
+  totals.books_in(pattern, tiers - 1) + top[..on_top.clamp(0, top.size)].sum(it => it.carton.books)
 }
 
 // `tiers` is what's recommended for the pattern. Returns none if they hold no books.
@@ -57,7 +58,7 @@ pub fn fill(
       and totals.books == full[..totals.cartons].sum(books_of)
       and totals.weight == full[..totals.cartons].sum(block => block.weight())
       and sent.last.tiers == full[totals.cartons - 1].tier
-      and totals.height == advice.height_of(pattern, sent.last.tiers)
+      and totals.height == height_of(pattern, sent.last.tiers)
   }
 
   // Just those cartons were found to be safe on a single pallet, and so was each tier below.
@@ -79,7 +80,7 @@ pub fn fill(
   // With any fewer, the order would be short or the last pallet unsafe.
   claim if result is some(sent) {
     spec rest = ordered - (sent.pallets - 1) * full.sum(books_of)
-    advice.books_in(pattern, sent.last.tiers - 1) < rest and every fewer in 1..sent.last.on_top {
+    totals.books_in(pattern, sent.last.tiers - 1) < rest and every fewer in 1..sent.last.on_top {
       books_up_to(pattern, sent.last.tiers, fewer) < rest
         or not advice.is_safe(
           pallet,
@@ -98,8 +99,8 @@ pub fn fill(
       and full[..needed - 1].sum(books_of) < rest <= full[..needed].sum(books_of)
   }
 
-  proof advice.cartons_add_up(pattern, tiers, 1)
-  on_each = advice.add_up(pattern, tiers).books
+  proof totals.cartons_add_up(pattern, tiers, 1)
+  on_each = add_up(pattern, tiers).books
   if on_each == 0 { return none }
 
   full_pallets = (ordered - 1) / on_each
@@ -115,7 +116,7 @@ pub fn fill(
     last.tiers,
     last.on_top,
   )
-  proof advice.cartons_add_up(pattern.cut_short(last.tiers, last.on_top), last.tiers, 1)
+  proof totals.cartons_add_up(pattern.cut_short(last.tiers, last.on_top), last.tiers, 1)
   proof first_cartons_add_up(pattern, tiers, last.tiers, last.needed_on_top())
   proof first_cartons_add_up(pattern, tiers, last.tiers, last.needed_on_top() - 1)
   proof first_cartons_add_up(pattern, tiers, last.tiers, last.on_top)
@@ -127,10 +128,10 @@ pub fn fill(
 fn last_pallet(pallet: Pallet, storage: Storage, pattern: Pattern, books: Int) -> LastPallet {
   require books > 0
   claim result.tiers > 0 and 1 <= result.on_top <= pattern.tier_at(result.tiers - 1).placements.size
-  claim advice.books_in(pattern, result.tiers - 1)
+  claim totals.books_in(pattern, result.tiers - 1)
     < books
     <= books_up_to(pattern, result.tiers, result.on_top)
-  claim result.totals == advice.add_up(pattern.cut_short(result.tiers, result.on_top), result.tiers)
+  claim result.totals == add_up(pattern.cut_short(result.tiers, result.on_top), result.tiers)
   claim result.on_top == pattern.tier_at(result.tiers - 1).placements.size
     or advice.assess(pallet, storage, pattern.cut_short(result.tiers, result.on_top), result.tiers)
       is :safe(_)
@@ -156,7 +157,7 @@ fn last_pallet(pallet: Pallet, storage: Storage, pattern: Pattern, books: Int) -
     on_top += 1
   }
 
-  totals = advice.add_up(pattern.cut_short(tiers, on_top), tiers)
+  totals = add_up(pattern.cut_short(tiers, on_top), tiers)
   LastPallet { tiers, on_top, totals, needed: totals.cartons - (on_top - fewest) }
 }
 

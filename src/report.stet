@@ -7,6 +7,7 @@ import ./order { Order, Shipment }
 import ./stack { Block }
 import ./storage { Storage, permille_kept }
 import ./support { Unsupported }
+import ./totals { books_in, books_of }
 import ./units { Kilograms, Pallets }
 
 pub fn conditions(pallet: Pallet, storage: Storage) -> List<Text> {
@@ -22,7 +23,7 @@ pub fn conditions(pallet: Pallet, storage: Storage) -> List<Text> {
 // Whether the line gives the pattern's tiers and the books in them, or else says that it fails.
 pub spec fn is_heading(line: Str, pattern: Pattern, found: Advice) -> Bool {
   if found is :stack(best) and best.tiers > 0 {
-    books = advice.books_in(pattern, best.tiers)
+    books = books_in(pattern, best.tiers)
     line
       == "Pattern "
         + pattern.name
@@ -38,7 +39,7 @@ pub spec fn is_heading(line: Str, pattern: Pattern, found: Advice) -> Bool {
 
 // Whether the line gives a pile's size, and the books in all of its cartons.
 pub spec fn is_pile_line(line: Str, pallets: Int, blocks: [Block]) -> Bool {
-  books = blocks.sum(advice.books_of)
+  books = blocks.sum(books_of)
   line.starts_with(
     "  A pile of "
       + decimal_with_commas(pallets)
@@ -94,12 +95,10 @@ pub fn verdict(
   listed: Int,
   ordered: Order? = none,
 ) -> List<Text> {
-  proved require if found is :stack(best) {
-    best.totals.books == advice.books_in(pattern, best.tiers)
-  }
+  proved require if found is :stack(best) { best.totals.books == books_in(pattern, best.tiers) }
 
   proved require if found is :stack(best) and best.pile is some(pile) {
-    pile.books == best.loads.map(load => load.block).sum(advice.books_of)
+    pile.books == best.loads.map(load => load.block).sum(books_of)
   }
 
   claim result.size > 0 and is_heading(result[0], pattern, found)

@@ -3,7 +3,7 @@ part of order
 
 proof fn whole_tiers_add_up(pattern: Pattern, tiers: Size, other: Size) {
   claim if other >= tiers {
-    advice.books_in(pattern, other) >= advice.books_in(pattern, tiers)
+    totals.books_in(pattern, other) >= totals.books_in(pattern, tiers)
   }
 
   if other > tiers { whole_tiers_add_up(pattern, tiers, Size(other - 1)) }
@@ -21,8 +21,8 @@ proof fn fewer_tiers_come_first(pattern: Pattern, tiers: Size, fewer: Size) {
 proof fn same_tiers_same_stack(pattern: Pattern, other: Pattern, tiers: Size) {
   require every level in 0..tiers { other.tier_at(Size(level)) == pattern.tier_at(Size(level)) }
   claim stack.cartons_in(other, tiers, 1) == stack.cartons_in(pattern, tiers, 1)
-  claim advice.books_in(other, tiers) == advice.books_in(pattern, tiers)
-  claim advice.height_of(other, tiers) == advice.height_of(pattern, tiers)
+  claim totals.books_in(other, tiers) == totals.books_in(pattern, tiers)
+  claim totals.height_of(other, tiers) == totals.height_of(pattern, tiers)
 
   if tiers > 0 { same_tiers_same_stack(pattern, other, Size(tiers - 1)) }
 }
@@ -38,8 +38,8 @@ proof fn is_cut_from(pattern: Pattern, cut: Pattern, full_tiers: Size, tiers: Si
     and laid == full[..laid.size]
     and full[laid.size - 1].tier == tiers
   claim laid.size == stack.cartons_in(pattern, Size(tiers - 1), 1).size + on_top
-  claim advice.books_in(cut, tiers) == books_up_to(pattern, tiers, on_top)
-  claim advice.height_of(cut, tiers) == advice.height_of(pattern, tiers)
+  claim totals.books_in(cut, tiers) == books_up_to(pattern, tiers, on_top)
+  claim totals.height_of(cut, tiers) == totals.height_of(pattern, tiers)
 
   same_tiers_same_stack(pattern, cut, Size(tiers - 1))
   fewer_tiers_come_first(pattern, full_tiers, tiers)
@@ -53,7 +53,7 @@ proof fn first_cartons_add_up(pattern: Pattern, full_tiers: Size, tiers: Size, o
   claim count <= full.size and full[..count].sum(books_of) == books_up_to(pattern, tiers, on_top)
 
   fewer_tiers_come_first(pattern, full_tiers, tiers)
-  advice.cartons_add_up(pattern, Size(tiers - 1), 1)
+  totals.cartons_add_up(pattern, Size(tiers - 1), 1)
   spec below = stack.cartons_in(pattern, Size(tiers - 1), 1)
   spec top = pattern.tiers[(tiers - 1) % pattern.tiers.size].placements
   spec laid =

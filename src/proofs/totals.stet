@@ -1,5 +1,5 @@
 // Relates the sums over a pile's blocks to the totals of one pallet.
-part of advice
+part of totals
 
 pub proof fn cartons_add_up(pattern: Pattern, tiers: Size, number: Pallets) {
   claim stack.cartons_in(pattern, tiers, number).sum(books_of) == books_in(pattern, tiers)
@@ -9,7 +9,7 @@ pub proof fn cartons_add_up(pattern: Pattern, tiers: Size, number: Pallets) {
   if tiers > 0 { cartons_add_up(pattern, Size(tiers - 1), number) }
 }
 
-proof fn pile_adds_up(pallet: Pallet, pattern: Pattern, tiers: Size, pallets: Pallets) {
+pub proof fn pile_adds_up(pallet: Pallet, pattern: Pattern, tiers: Size, pallets: Pallets) {
   claim if pallet.weight is some(empty) {
     spec blocks = stack.blocks_in(pallet, pattern, tiers, pallets)
     blocks.sum(books_of) == pallets * books_in(pattern, tiers)
