@@ -5,6 +5,7 @@ import ./samples {
   dry, novels, pattern_of, place, placement_of, random_loaded_pallet, random_pattern,
   recommendation, region_of, roomy_pallet,
 }
+import ./stack { Block, Stack }
 import ./statics
 import ./storage { Humidity }
 import ./units { Grams, Position }
@@ -18,10 +19,17 @@ fn recommended(
   recommendation(pallet, storage, pattern_of(tiers))
 }
 
+// What stops the stack, which has to be a fault of a single pallet.
+fn fault_alone(best: Recommendation) -> Fault {
+  expect best.obstacle.pallets == 1
+  best.obstacle.fault
+}
+
 test "a carton may bear exactly its strength, and not a gram more" {
   best = recommended([[place(0, 0)]])
   expect best.totals == Totals { cartons: 11, books: 264, height: 2200, weight: 110_000 }
-  expect best.obstacle is :crushes(Load { effective: 110_000, block: Block { tier: 1, .. }, .. })
+  expect fault_alone(best)
+    is :crushes(Load { effective: 110_000, block: Block { tier: 1, .. }, .. })
   expect recommended([[place(0, 0, Carton { ..novels, strength: 99_999 })]]).tiers == 10
 }
 
@@ -34,14 +42,14 @@ test "a weak carton higher up can be the one that crushes" {
   best =
     recommended([[place(0, 0)], [place(0, 0, Carton { ..novels, strength: 25_000, books: 7 })]])
   expect best.tiers == 4 and best.totals.books == 62
-  expect best.obstacle is :crushes(Load { block: Block { tier: 2, .. }, .. })
+  expect fault_alone(best) is :crushes(Load { block: Block { tier: 2, .. }, .. })
 }
 
 test "the pallet's limits may be reached but not passed" {
   low = recommended([[place(0, 0)]], pallet: Pallet { ..roomy_pallet, max_height: 600 })
-  expect low.tiers == 3 and low.obstacle == :too_tall(800)
+  expect low.tiers == 3 and fault_alone(low) == :too_tall(800)
   light = recommended([[place(0, 0)]], pallet: Pallet { ..roomy_pallet, max_load: 20_000 })
-  expect light.tiers == 2 and light.obstacle == :too_heavy(30_000)
+  expect light.tiers == 2 and fault_alone(light) == :too_heavy(30_000)
   tiny = recommended([[place(0, 0)]], pallet: Pallet { ..roomy_pallet, max_height: 199 })
   expect tiny.tiers == 0 and tiny.totals == Totals {}
 }
@@ -56,7 +64,7 @@ test "a stack that tips on the way up isn't saved by a later tier" {
     [place(120, 0, heavy)],
   ]
   best = recommended(tiers)
-  expect best.tiers == 2 and best.obstacle is :tips(Block { tier: 2, .. })
+  expect best.tiers == 2 and fault_alone(best) is :tips(some(Block { tier: 2, .. }))
 }
 
 test "a column of small cartons that stands isn't blamed when the column beside it tips" {
@@ -68,7 +76,8 @@ test "a column of small cartons that stands isn't blamed when the column beside 
     [place(207, 0, small), place(383, 250, long)],
   ]
   best = recommended(tiers, pallet: Pallet { ..roomy_pallet, max_height: 600 })
-  expect best.obstacle == :tips(Block { pallet: 1, tier: 2, body: :carton(place(97, 250, long)) })
+  expect fault_alone(best)
+    == :tips(Block { pallet: 1, tier: 2, body: :carton(place(97, 250, long)) })
 }
 
 test "a light sheet is stacked, though it has to tilt far to reach a heavy post" {
@@ -80,7 +89,7 @@ test "a light sheet is stacked, though it has to tilt far to reach a heavy post"
     [place(-123, -20, sheet)],
   ]
   best = recommended(tiers, pallet: Pallet { ..roomy_pallet, max_height: 400 })
-  expect best.tiers == 2 and best.obstacle == :too_tall(600)
+  expect best.tiers == 2 and fault_alone(best) == :too_tall(600)
 }
 
 test "an unsupported carton fails the pattern, even above the height limit" {
@@ -141,7 +150,8 @@ test "the carton that's said to tip is one that falls, whatever stands beside it
   if bases == 1 { tiers.insert(0, [place(0, 0, base)]) }
 
   best = recommended(tiers, pallet: Pallet { ..roomy_pallet, max_height: 200 * (4 + bases) })
-  :tips(named) = best.obstacle else return
+  :tips(falling) = best.obstacle.fault else return
+  named = falling else panic("a carton is named")
   column = columns[placement_of(named).y / 350][..best.tiers + 1 - bases]
   expect any level in 1..named.tier - bases { topples_at(column, level) }
 }
@@ -158,18 +168,18 @@ test "strong columns are stacked until the next tier would tip the pallet" (seed
 }
 
 // What's wrong with a third tier, on a pallet whose own weight only keeps two on its runner.
-fn third_tier_fault(lefts: [Position], max_load: Grams? = none) -> Obstacle {
+fn third_tier_fault(lefts: [Position], max_load: Grams? = none) -> Fault {
   runners = region_of([Rectangle.at(500, 0, 700, 1000)])
   pallet = Pallet { ..roomy_pallet, max_height: 600, max_load, weight: 35_000, runners }
   best = recommended(lefts.map(x => [place(x, 400)].list()), pallet: pallet)
   expect best.tiers == 2
-  best.obstacle
+  fault_alone(best)
 }
 
 test "a pallet is only said to tip if nothing else is wrong with that tier" {
   expect third_tier_fault([200, 100, 100]) == :tips_pallet
   expect third_tier_fault([200, 100, 100], max_load: 29_999) == :too_heavy(30_000)
-  expect third_tier_fault([210, 70, -70]) is :tips(Block { tier: 2, .. })
+  expect third_tier_fault([210, 70, -70]) is :tips(some(Block { tier: 2, .. }))
   expect third_tier_fault([210, 60, -40]) == :unsettled
 }
 
@@ -186,14 +196,14 @@ test "a carton in a pile may bear exactly its strength, and not a gram more" {
 test "the limits count one pallet's cartons alone, and are named before a pile's faults" {
   pallet = Pallet { ..snug_pallet, max_height: 600, max_load: 20_000 }
   best = recommended([[place(0, 0)]], Storage { ..dry, pile: 3 }, pallet)
-  expect best.tiers == 2 and best.obstacle == :too_heavy(30_000)
+  expect best.tiers == 2 and fault_alone(best) == :too_heavy(30_000)
 }
 
 test "a pallet whose center is off its supports tips, even if its load would hold it down" {
   pallet = Pallet { ..snug_pallet, length: 800, weight: 1 }
   expect loads.solve(Stack(pallet, pattern_of([[place(0, 0)]]), 1, 2)) succeeds
   best = recommended([[place(0, 0)]], Storage { ..dry, pile: 4 }, pallet)
-  expect best.tiers == 0 and best.obstacle == :in_pile(2, :tips)
+  expect best.tiers == 0 and best.obstacle == Obstacle { fault: :tips(none), pallets: 2 }
 }
 
 test "a pallet whose center is on its supports still tips if its load is beyond them" {
@@ -201,14 +211,14 @@ test "a pallet whose center is on its supports still tips if its load is beyond 
   runners = region_of([Rectangle.at(0, 0, 50, 300), Rectangle.at(300, 0, 200, 300)])
   pallet = Pallet { ..snug_pallet, length: 800, weight: 1000, runners }
   best = recommended([[place(50, 0)]], Storage { ..dry, pile: 2 }, pallet)
-  expect best.tiers == 0 and best.obstacle == :in_pile(2, :tips)
+  expect best.tiers == 0 and best.obstacle == Obstacle { fault: :tips(none), pallets: 2 }
 }
 
 test "a pile is only made of pallets that can be built on their own" {
   strong = Carton { ..novels, strength: 100_000_000 }
   tiers = [0, 140, 280, 100].map(x => [place(x, 0, strong)].list())
   best = recommended(tiers, Storage { ..dry, pile: 2 }, Pallet { ..snug_pallet, length: 600 })
-  expect best.tiers == 2 and best.obstacle is :tips(Block { tier: 2, .. })
+  expect best.tiers == 2 and fault_alone(best) is :tips(some(Block { tier: 2, .. }))
 }
 
 // Whether a pile stands and crushes no carton.

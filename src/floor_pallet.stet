@@ -43,7 +43,7 @@ pub spec fn stays_on_runners(pallet: Pallet, load: [Block]) -> Bool {
 }
 
 // Whether the center of weight of a pallet and its load is strictly inside the convex outline
-// around its runners. A pile has the same center as each of its pallets.
+// around its runners.
 pub fn is_upright(pallet: Pallet, load: [Block]) -> Bool {
   claim result == stays_on_runners(pallet, load)
 

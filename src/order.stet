@@ -7,6 +7,7 @@ import ./stack
 import ./storage { Storage }
 import ./totals { Totals, add_up, books_of, height_of }
 import ./floor_pallet
+import ./safety
 
 pub type Quantity = Int where 1 <= it <= 100_000_000
 
@@ -35,7 +36,7 @@ pub fn fill(
   ordered: Quantity,
 ) -> Shipment? {
   proved require every count in 1..=tiers {
-    advice.assess(pallet, storage, pattern, count) is :safe(_)
+    safety.assess(pallet, storage, pattern, count) is :safe(_)
   }
 
   proved require every count in 1..=tiers {
@@ -68,7 +69,7 @@ pub fn fill(
       and 1 <= last.on_top <= pattern.tier_at(last.tiers - 1).placements.size
       and stack.cartons_in(pattern.cut_short(last.tiers, last.on_top), last.tiers, 1)
         == full[..last.totals.cartons]
-      and advice.assess(pallet, storage, pattern.cut_short(last.tiers, last.on_top), last.tiers)
+      and safety.assess(pallet, storage, pattern.cut_short(last.tiers, last.on_top), last.tiers)
         is :safe(_)
   }
 
@@ -82,12 +83,12 @@ pub fn fill(
     spec rest = ordered - (sent.pallets - 1) * full.sum(books_of)
     totals.books_in(pattern, sent.last.tiers - 1) < rest and every fewer in 1..sent.last.on_top {
       books_up_to(pattern, sent.last.tiers, fewer) < rest
-        or not advice.is_safe(
+        or safety.assess(
           pallet,
           storage,
           pattern.cut_short(sent.last.tiers, fewer),
           sent.last.tiers,
-        )
+        ) is :unsafe(_)
     }
   }
 
@@ -133,7 +134,7 @@ fn last_pallet(pallet: Pallet, storage: Storage, pattern: Pattern, books: Int) -
     <= books_up_to(pattern, result.tiers, result.on_top)
   claim result.totals == add_up(pattern.cut_short(result.tiers, result.on_top), result.tiers)
   claim result.on_top == pattern.tier_at(result.tiers - 1).placements.size
-    or advice.assess(pallet, storage, pattern.cut_short(result.tiers, result.on_top), result.tiers)
+    or safety.assess(pallet, storage, pattern.cut_short(result.tiers, result.on_top), result.tiers)
       is :safe(_)
   claim result.on_top == pattern.tier_at(result.tiers - 1).placements.size
     or floor_pallet.stays_on_runners(
@@ -142,7 +143,8 @@ fn last_pallet(pallet: Pallet, storage: Storage, pattern: Pattern, books: Int) -
     )
   claim every fewer in 1..result.on_top {
     books_up_to(pattern, result.tiers, fewer) < books
-      or not advice.is_safe(pallet, storage, pattern.cut_short(result.tiers, fewer), result.tiers)
+      or safety.assess(pallet, storage, pattern.cut_short(result.tiers, fewer), result.tiers)
+        is :unsafe(_)
   }
 
   claim 1 <= result.needed_on_top() <= result.on_top
@@ -153,7 +155,7 @@ fn last_pallet(pallet: Pallet, storage: Storage, pattern: Pattern, books: Int) -
   (tiers, fewest) = just_enough(pattern, books)
   var on_top = fewest
   while on_top < pattern.tier_at(tiers - 1).placements.size
-      and not advice.is_safe(pallet, storage, pattern.cut_short(tiers, on_top), tiers) {
+      and safety.assess(pallet, storage, pattern.cut_short(tiers, on_top), tiers) is :unsafe(_) {
     on_top += 1
   }
 

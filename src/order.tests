@@ -8,12 +8,13 @@ import ./samples {
 import ./stack { Stack }
 import ./statics
 import ./units { Grams }
+import ./safety
 
 // Fills an order from pallets of three tiers.
 fn shipped(tiers: [List<Placement>], ordered: Quantity) -> Shipment {
   pattern = pattern_of(tiers)
   expect every count in 1..=3 {
-    advice.assess(roomy_pallet, dry, pattern, Size(count)) is :safe(_)
+    safety.assess(roomy_pallet, dry, pattern, Size(count)) is :safe(_)
   }
 
   fill(roomy_pallet, dry, pattern, 3, ordered) else panic("the pattern holds books")
@@ -68,7 +69,7 @@ test "a last pallet that would tip gets the carton that balances it, and no more
 
 test "so does one that would be too near to tipping for its loads to be worked out" {
   tiers = seesaw(10_000, 100_000_000)
-  expect advice.assess(roomy_pallet, dry, pattern_of(tiers).cut_short(3, 1), 3)
+  expect safety.assess(roomy_pallet, dry, pattern_of(tiers).cut_short(3, 1), 3)
     == :unsafe(:unsettled)
   expect counts(tiers, 72) == (1, 96, 4)
 }

@@ -4,6 +4,7 @@ import ./columns { Column, indented_table }
 import ./layout { Pallet, Pattern }
 import ./loads { Load }
 import ./order { Order, Shipment }
+import ./safety
 import ./stack { Block }
 import ./storage { Storage, permille_kept }
 import ./support { Unsupported }
@@ -149,18 +150,18 @@ fn summary(pattern: Pattern, best: Recommendation, storage: Storage) -> List<Tex
 }
 
 fn why_no_more(best: Recommendation, storage: Storage) -> Text {
-  harm = match best.obstacle {
+  pallets = best.obstacle.pallets
+  whole = if pallets == 1 { "it" } else { "a pile of {pallets}" }
+  harm = match best.obstacle.fault {
     :too_tall(height) => "make it {height} mm high, which is over the limit"
     :too_heavy(grams) => "make it weigh {exact_kg(grams)}, which is over the limit"
-    :crushes(load) => "crush {located(load.block)}: {overload(load, storage)}"
-    :tips(block) => "tip over {located(block)}"
-    :unsettled => "leave it too near to tipping for its loads to be worked out"
+    :crushes(load) => {
+      in_pile = if pallets == 1 { "" } else { " of pallet {load.block.pallet}, in {whole}" }
+      "crush {located(load.block)}{in_pile}: {overload(load, storage)}"
+    }
+    :tips(falling) => "tip over {falling.map(located) else whole}"
+    :unsettled => "leave {whole} too near to tipping for its loads to be worked out"
     :tips_pallet => "tip over the pallet"
-    :in_pile(size, :crushes(load)) => "crush {located(load.block)} of pallet {load.block.pallet}, "
-      + "in a pile of {size}: {overload(load, storage)}"
-    :in_pile(size, :tips) => "tip over a pile of {size}"
-    :in_pile(size, :unsettled) =>
-      "leave a pile of {size} too near to tipping for its loads to be worked out"
   }
 
   "Tier {best.tiers + 1} would {harm}."
@@ -189,14 +190,14 @@ fn order_lines(ordered: Order?) -> List<Text> {
 }
 
 fn overload(load: Load, storage: Storage) -> Text {
-  "{exact_kg(load.effective)} effective, {exact_kg(advice.allowed_load(storage, load))} allowed"
+  "{exact_kg(load.effective)} effective, {exact_kg(safety.allowed_load(storage, load))} allowed"
 }
 
 fn most_loaded(loads: [Load], storage: Storage, listed: Int) -> List<Text> {
   claim result.is_empty() or result[0] == ""
 
   ranked =
-    loads.filter(load => load.effective > 0).sorted_by(load => -advice.share_used(storage, load))
+    loads.filter(load => load.effective > 0).sorted_by(load => -safety.share_used(storage, load))
   if ranked.is_empty() { return [] }
 
   shown = ranked.first_items(listed)
@@ -208,11 +209,11 @@ fn most_loaded(loads: [Load], storage: Storage, listed: Int) -> List<Text> {
 }
 
 fn allowed_kg(load: Load, storage: Storage) -> Text {
-  rounded_kg(advice.allowed_load(storage, load))
+  rounded_kg(safety.allowed_load(storage, load))
 }
 
 fn percent_used(load: Load, storage: Storage) -> Text {
-  "{(100 * load.effective).ceil_div(advice.allowed_load(storage, load))}%"
+  "{(100 * load.effective).ceil_div(safety.allowed_load(storage, load))}%"
 }
 
 // Every block from the top down, with a row for the weight that it passes to each of its supports.
