@@ -1,14 +1,18 @@
 import random
 import ./geometry { Rectangle }
 import ./layout { Carton, Placement }
+import ./loads { Load }
+import ./safety { Fault }
 import ./samples {
   dry, novels, pattern_of, place, placement_of, random_loaded_pallet, random_pattern,
   recommendation, region_of, roomy_pallet,
 }
+import ./search { Obstacle }
 import ./stack { Block, Stack }
 import ./statics
 import ./storage { Humidity }
-import ./units { Grams, Position }
+import ./totals { PileTotals, Totals }
+import ./units { Grams, Pallets, Position }
 import ./toppling
 
 fn recommended(

@@ -1,10 +1,11 @@
 // Puts the advice into words. Tiers and pallets are numbered from 1, at the bottom.
-import ./advice { Advice, Recommendation }
+import ./advice { Advice }
 import ./columns { Column, indented_table }
 import ./layout { Pallet, Pattern }
 import ./loads { Load }
 import ./order { Order, Shipment }
 import ./safety
+import ./search { Recommendation }
 import ./stack { Block }
 import ./storage { Storage, permille_kept }
 import ./support { Unsupported }

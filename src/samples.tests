@@ -1,8 +1,9 @@
 // Cartons and patterns that several modules' tests share.
 import random
-import ./advice { Recommendation }
+import ./advice
 import ./geometry { Rectangle, Region }
 import ./layout { Carton, Pallet, Pattern, Placement, Tier }
+import ./search { Recommendation }
 import ./stack { Block }
 import ./storage { Storage }
 import ./support
