@@ -1,19 +1,18 @@
 // Works out the pallets that an order of books takes, and what goes on the last.
 part proofs/order
 
-import ./advice
+import ./floor_pallet { stays_on_runners }
 import ./layout { Pallet, Pattern }
-import ./stack
+import ./safety { Assessment }
+import ./stack { Block }
 import ./storage { Storage }
 import ./totals { Totals, add_up, books_of, height_of }
-import ./floor_pallet
-import ./safety
 
 pub type Quantity = Int where 1 <= it <= 100_000_000
 
-// The last pallet's highest tier has just its first `on_top` cartons. `needed` is the fewest
-// cartons in all that would finish the order, and any others are there for safety.
-pub data LastPallet { tiers: Size, on_top: Size, totals: Totals, needed: Int }
+// The last pallet has a full one's first `totals.cartons` cartons. The first `needed` of them would
+// finish the order, and any others are there for safety.
+pub data LastPallet { tiers: Size, totals: Totals, needed: Size }
 
 // `pallets` and `books` count the last pallet too.
 pub data Shipment { pallets: Int, books: Int, last: LastPallet }
@@ -21,13 +20,10 @@ pub data Shipment { pallets: Int, books: Int, last: LastPallet }
 // An order that can't be filled has no shipment.
 pub data Order { books: Quantity, shipment: Shipment? }
 
-// The books in a stack of that many tiers, with just the first `on_top` cartons of the highest.
-spec fn books_up_to(pattern: Pattern, tiers: Int, on_top: Int) -> Int {
-  top = pattern.tiers[(tiers - 1).floor_mod(pattern.tiers.size)].placements
-  totals.books_in(pattern, tiers - 1) + top[..on_top.clamp(0, top.size)].sum(it => it.carton.books)
-}
-
 // `tiers` is what's recommended for the pattern. Returns none if they hold no books.
+//
+// The claims here are the promises to users about an order. The others in this module are steps
+// toward them.
 pub fn fill(
   pallet: Pallet,
   storage: Storage,
@@ -39,65 +35,51 @@ pub fn fill(
     safety.assess(pallet, storage, pattern, count) is :safe(_)
   }
 
-  proved require every count in 1..=tiers {
-    floor_pallet.stays_on_runners(pallet, stack.cartons_in(pattern, count, 1))
-  }
+  spec full = Cargo { pattern, tiers }
+  spec cartons = stack.cartons_in(pattern, tiers, 1)
 
-  spec full = stack.cartons_in(pattern, tiers, 1)
-  claim (result is none) == (full.sum(books_of) == 0)
+  // An order is filled unless the recommended tiers hold no books.
+  claim (result is none) == (cartons.sum(books_of) == 0)
 
   // Nobody gets fewer books than they ordered, and a pallet less couldn't hold them.
   claim if result is some(sent) {
-    sent.pallets >= 1 and (sent.pallets - 1) * full.sum(books_of) < ordered <= sent.books
+    sent.pallets >= 1 and (sent.pallets - 1) * cartons.sum(books_of) < ordered <= sent.books
   }
 
   // The last pallet has a full one's first cartons, and every figure is the sum over its cartons.
   claim if result is some(sent) {
-    spec totals = sent.last.totals
-    1 <= totals.cartons <= full.size
-      and sent.books == (sent.pallets - 1) * full.sum(books_of) + totals.books
-      and totals.books == full[..totals.cartons].sum(books_of)
-      and totals.weight == full[..totals.cartons].sum(block => block.weight())
-      and sent.last.tiers == full[totals.cartons - 1].tier
-      and totals.height == height_of(pattern, sent.last.tiers)
+    spec stated = sent.last.totals
+    1 <= stated.cartons <= cartons.size
+      and sent.books == (sent.pallets - 1) * cartons.sum(books_of) + stated.books
+      and stated.books == cartons[..stated.cartons].sum(books_of)
+      and stated.weight == cartons[..stated.cartons].sum(block => block.weight())
+      and sent.last.tiers == cartons[stated.cartons - 1].tier
+      and 1 <= sent.last.tiers <= tiers
+      and stated.height == height_of(pattern, sent.last.tiers)
   }
 
-  // Just those cartons were found to be safe on a single pallet, and so was each tier below.
+  // Just those cartons are safe on a single pallet, and don't tip it off its runners.
   claim if result is some(sent) {
-    spec last = sent.last
-    1 <= last.tiers <= tiers
-      and 1 <= last.on_top <= pattern.tier_at(last.tiers - 1).placements.size
-      and stack.cartons_in(pattern.cut_short(last.tiers, last.on_top), last.tiers, 1)
-        == full[..last.totals.cartons]
-      and safety.assess(pallet, storage, pattern.cut_short(last.tiers, last.on_top), last.tiers)
-        is :safe(_)
-  }
-
-  // They don't tip the pallet off its runners.
-  claim if result is some(sent) {
-    floor_pallet.stays_on_runners(pallet, full[..sent.last.totals.cartons])
-  }
-
-  // With any fewer, the order would be short or the last pallet unsafe.
-  claim if result is some(sent) {
-    spec rest = ordered - (sent.pallets - 1) * full.sum(books_of)
-    totals.books_in(pattern, sent.last.tiers - 1) < rest and every fewer in 1..sent.last.on_top {
-      books_up_to(pattern, sent.last.tiers, fewer) < rest
-        or safety.assess(
-          pallet,
-          storage,
-          pattern.cut_short(sent.last.tiers, fewer),
-          sent.last.tiers,
-        ) is :unsafe(_)
-    }
+    spec count = sent.last.totals.cartons
+    full.first(count).cartons() == cartons[..count]
+      and full.first(count).assess(pallet, storage) is :safe(_)
+      and stays_on_runners(pallet, cartons[..count])
   }
 
   // Its first `needed` cartons would finish the order, and one less wouldn't.
   claim if result is some(sent) {
-    spec rest = ordered - (sent.pallets - 1) * full.sum(books_of)
+    spec rest = ordered - (sent.pallets - 1) * cartons.sum(books_of)
     spec needed = sent.last.needed
-    1 <= needed <= sent.last.totals.cartons <= full.size
-      and full[..needed - 1].sum(books_of) < rest <= full[..needed].sum(books_of)
+    1 <= needed <= sent.last.totals.cartons <= cartons.size
+      and cartons[..needed - 1].sum(books_of) < rest <= cartons[..needed].sum(books_of)
+  }
+
+  // Any others are in the same tier, and it would be unsafe with fewer of them.
+  claim if result is some(sent) {
+    cartons[sent.last.needed - 1].tier == sent.last.tiers
+      and every fewer in sent.last.needed..sent.last.totals.cartons {
+        full.first(fewer).assess(pallet, storage) is :unsafe(_)
+      }
   }
 
   proof totals.cartons_add_up(pattern, tiers, 1)
@@ -105,79 +87,84 @@ pub fn fill(
   if on_each == 0 { return none }
 
   full_pallets = (ordered - 1) / on_each
-  last = last_pallet(pallet, storage, pattern, ordered - full_pallets * on_each)
-  proof whole_tiers_add_up(pattern, tiers, last.tiers - 1)
-
-  // Without this step, the search for the proof is slow.
-  prove pattern.tiers.size > 0 and 1 <= last.tiers <= tiers
-  proof is_cut_from(
-    pattern,
-    pattern.cut_short(last.tiers, last.on_top),
-    tiers,
-    last.tiers,
-    last.on_top,
-  )
-  proof totals.cartons_add_up(pattern.cut_short(last.tiers, last.on_top), last.tiers, 1)
-  proof first_cartons_add_up(pattern, tiers, last.tiers, last.needed_on_top())
-  proof first_cartons_add_up(pattern, tiers, last.tiers, last.needed_on_top() - 1)
-  proof first_cartons_add_up(pattern, tiers, last.tiers, last.on_top)
+  last = last_pallet(pallet, storage, Cargo { pattern, tiers }, ordered - full_pallets * on_each)
   Shipment { pallets: full_pallets + 1, books: full_pallets * on_each + last.totals.books, last }
 }
 
 // A partly filled tier can tip or crush a stack that the whole tier balances, so cartons are added
 // until it's safe. A whole tier is known to be, since the recommended stack is safe on the way up.
-fn last_pallet(pallet: Pallet, storage: Storage, pattern: Pattern, books: Int) -> LastPallet {
-  require books > 0
-  claim result.tiers > 0 and 1 <= result.on_top <= pattern.tier_at(result.tiers - 1).placements.size
-  claim totals.books_in(pattern, result.tiers - 1)
-    < books
-    <= books_up_to(pattern, result.tiers, result.on_top)
-  claim result.totals == add_up(pattern.cut_short(result.tiers, result.on_top), result.tiers)
-  claim result.on_top == pattern.tier_at(result.tiers - 1).placements.size
-    or safety.assess(pallet, storage, pattern.cut_short(result.tiers, result.on_top), result.tiers)
-      is :safe(_)
-  claim result.on_top == pattern.tier_at(result.tiers - 1).placements.size
-    or floor_pallet.stays_on_runners(
-      pallet,
-      stack.cartons_in(pattern.cut_short(result.tiers, result.on_top), result.tiers, 1),
-    )
-  claim every fewer in 1..result.on_top {
-    books_up_to(pattern, result.tiers, fewer) < books
-      or safety.assess(pallet, storage, pattern.cut_short(result.tiers, fewer), result.tiers)
-        is :unsafe(_)
-  }
-
-  claim 1 <= result.needed_on_top() <= result.on_top
-    and books_up_to(pattern, result.tiers, result.needed_on_top() - 1)
-      < books
-      <= books_up_to(pattern, result.tiers, result.needed_on_top())
-
-  (tiers, fewest) = just_enough(pattern, books)
-  var on_top = fewest
-  while on_top < pattern.tier_at(tiers - 1).placements.size
-      and safety.assess(pallet, storage, pattern.cut_short(tiers, on_top), tiers) is :unsafe(_) {
-    on_top += 1
-  }
-
-  totals = add_up(pattern.cut_short(tiers, on_top), tiers)
-  LastPallet { tiers, on_top, totals, needed: totals.cartons - (on_top - fewest) }
-}
-
-// The fewest tiers that hold that many books, and the fewest cartons in the highest.
-fn just_enough(pattern: Pattern, books: Int) -> (Size, Size) {
-  require books > 0
-  claim result.0 > 0 and 1 <= result.1 <= pattern.tier_at(result.0 - 1).placements.size
-  claim books_up_to(pattern, result.0, result.1 - 1)
-    < books
-    <= books_up_to(pattern, result.0, result.1)
-
-  var level: Size = 0, held = 0
-  loop {
-    for at, placement in pattern.tier_at(level).placements {
-      held += placement.carton.books
-      if held >= books { return (level + 1, at + 1) }
+fn last_pallet(pallet: Pallet, storage: Storage, full: Cargo, books: Int) -> LastPallet {
+  cartons = stack.list_cartons(full.pattern, full.tiers, 1)
+  needed = fewest_that_hold(cartons, books)
+  var count = needed
+  while not ends_a_tier(cartons, count)
+      and full.first(count).assess(pallet, storage) is :unsafe(_) {
+    invariant needed <= count <= cartons.size
+      and cartons[count - 1].tier == cartons[needed - 1].tier
+    invariant every fewer in needed..count {
+      full.first(fewer).assess(pallet, storage) is :unsafe(_)
     }
 
+    count += 1
+  }
+
+  laid = full.first(count)
+  proof totals.cartons_add_up(laid.pattern, laid.tiers, 1)
+  LastPallet { tiers: laid.tiers, totals: add_up(laid.pattern, laid.tiers), needed }
+}
+
+fn fewest_that_hold(cartons: [Block], books: Int) -> Size {
+  proved require 0 < books <= cartons.sum(books_of)
+  claim 1 <= result <= cartons.size
+  claim cartons[..result - 1].sum(books_of) < books <= cartons[..result].sum(books_of)
+
+  var count: Size = 0, held = 0
+  while held < books {
+    invariant count <= cartons.size and held == cartons[..count].sum(books_of)
+    invariant count == 0 or cartons[..count - 1].sum(books_of) < books
+
+    if cartons[count].body is :carton(placement) { held += placement.carton.books }
+    count += 1
+  }
+
+  count
+}
+
+fn ends_a_tier(cartons: [Block], count: Size) -> Bool {
+  count == cartons.size or cartons[count].tier != cartons[count - 1].tier
+}
+
+// What's on one pallet: that many tiers of a pattern.
+data Cargo { pattern: Pattern, tiers: Size }
+
+spec fn Cargo.cartons(self) -> [Block] { stack.cartons_in(@pattern, @tiers, 1) }
+
+fn Cargo.assess(self, pallet: Pallet, storage: Storage) -> Assessment {
+  safety.assess(pallet, storage, @pattern, @tiers)
+}
+
+// Just its first cartons, from the bottom up and in the plan's order.
+fn Cargo.first(self, count: Int) -> Cargo {
+  proved require 1 <= count <= @cartons().size
+  claim result.cartons() == @cartons()[..count]
+  claim 1 <= result.tiers <= @tiers and result.tiers == @cartons()[count - 1].tier
+  claim height_of(result.pattern, result.tiers) == height_of(@pattern, result.tiers)
+
+  // Whole tiers keep their pattern, so what's known of their safety carries over.
+  claim if count == @cartons().size or @cartons()[count].tier != result.tiers {
+    result.pattern == @pattern
+  }
+
+  var level: Size = 0, on_top = count
+  while on_top > @pattern.tier_at(level).placements.size {
+    invariant level < @tiers and on_top >= 1
+    invariant count == stack.cartons_in(@pattern, level, 1).size + on_top
+
+    on_top -= @pattern.tier_at(level).placements.size
     level += 1
   }
+
+  cut = Cargo { pattern: @pattern.cut_short(level + 1, on_top), tiers: level + 1 }
+  proof is_cut_from(self, cut, on_top)
+  cut
 }

@@ -1,4 +1,5 @@
 import random
+import ./advice
 import ./layout { Carton, Placement }
 import ./loads
 import ./report
@@ -35,7 +36,6 @@ test "one book more can take another carton, or another pallet" {
 test "a partly filled tier counts as a tier, but weighs only what's in it" {
   expect shipped([[place(0, 0), place(400, 0)]], 49).last == LastPallet {
     tiers: 2,
-    on_top: 1,
     totals: Totals { cartons: 3, books: 72, height: 400, weight: 30_000 },
     needed: 3,
   }
@@ -81,7 +81,7 @@ test "a last pallet may bear exactly its strength, and gets another carton if it
 }
 
 // Lays the first cartons of a stack, one at a time.
-fn stack_of(pallet: Pallet, laid: [stack.Block]) -> Stack {
+fn stack_of(pallet: Pallet, laid: [Block]) -> Stack {
   var tiers = List<List<Placement>>()
   for block in laid {
     if block.tier > tiers.size { tiers.push([]) }
@@ -91,7 +91,7 @@ fn stack_of(pallet: Pallet, laid: [stack.Block]) -> Stack {
   Stack(pallet, pattern_of(tiers), tiers.size)
 }
 
-fn is_safe_model(pallet: Pallet, storage: Storage, laid: [stack.Block]) -> Bool {
+fn is_safe_model(pallet: Pallet, storage: Storage, laid: [Block]) -> Bool {
   if not statics.is_upright(pallet, laid) { return false }
   built = stack_of(pallet, laid)
   found = loads.solve(built) catch _ { return false }

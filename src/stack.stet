@@ -156,7 +156,7 @@ fn list_blocks(pallet: Pallet, pattern: Pattern, tiers: Size, pallets: Pallets) 
   blocks
 }
 
-fn list_cartons(pattern: Pattern, tiers: Size, pallet: Pallets) -> List<Block> {
+pub fn list_cartons(pattern: Pattern, tiers: Size, pallet: Pallets) -> List<Block> {
   claim result == cartons_in(pattern, tiers, pallet)
 
   var blocks = List<Block>()
