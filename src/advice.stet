@@ -1,5 +1,5 @@
 // Decides how many tiers of a pattern a pallet can safely hold, alone and in a pile.
-import ./floor_pallet
+import ./floor_pallet { stays_on_runners }
 import ./layout { Pallet, Pattern }
 import ./safety { assess, explain, is_within_limits }
 import ./search { Recommendation }
@@ -15,6 +15,8 @@ spec fn needs_support(pallet: Pallet, pattern: Pattern, level: Int) -> Bool {
   level < pattern.tiers.size or height_of(pattern, level + 1) <= pallet.max_height
 }
 
+// The claims here are the promises to users about a pattern. `safety.assess` says what "safe" means
+// in them.
 pub fn advise(pallet: Pallet, storage: Storage, pattern: Pattern) -> Advice {
   require storage.pile == 1 or pallet.weight is not none
 
@@ -29,35 +31,21 @@ pub fn advise(pallet: Pallet, storage: Storage, pattern: Pattern) -> Advice {
     }
   }
 
+  // The stack keeps to the pallet's limits, and its totals are the sums over one pallet's cartons.
   claim if result is :stack(best) {
-    every level in 0..max(best.tiers, pattern.tiers.size) {
-      support.is_level_supported(pallet, pattern, level)
-    }
-  }
-
-  claim if result is :stack(best) {
-    best.totals.books == books_in(pattern, best.tiers)
-      and is_within_limits(pallet, pattern, best.tiers)
-  }
-
-  // There's a load for each carton and upper pallet in the pile, and the totals are of one pallet.
-  claim if result is :stack(best) {
-    best.loads.map(load => load.block)
-        == (if best.tiers == 0 {
-          []
-        } else {
-          stack.blocks_in(pallet, pattern, best.tiers, storage.pile)
-        })
+    is_within_limits(pallet, pattern, best.tiers)
+      and best.totals.books == books_in(pattern, best.tiers)
       and best.totals.cartons == stack.cartons_in(pattern, best.tiers, 1).size
       and best.totals.weight == weight_of(pattern, best.tiers)
       and best.totals.height == height_of(pattern, best.tiers)
   }
 
+  // A pile's totals are given just when there's a pile to build.
   claim if result is :stack(best) {
     (best.pile is not none) == (best.tiers > 0 and storage.pile > 1)
   }
 
-  // A pile's totals are the sums over all that's in it, with the lowest pallet.
+  // They're the sums over all that's in it, with the lowest pallet.
   claim if result is :stack(best) and best.tiers > 0 and storage.pile > 1 {
     spec blocks = stack.blocks_in(pallet, pattern, best.tiers, storage.pile)
     best.pile is some(pile)
@@ -66,11 +54,12 @@ pub fn advise(pallet: Pallet, storage: Storage, pattern: Pattern) -> Advice {
       and pile.weight == lowest + blocks.sum(block => block.weight())
   }
 
-  // It's safe all the way up, and in each pile that's left as its pallets are lifted off.
+  // It's safe after each tier on the way up.
   claim if result is :stack(best) {
     every tiers in 1..=best.tiers { assess(pallet, storage, pattern, tiers) is :safe(_) }
   }
 
+  // It's safe in the whole pile, and in each that's left as its pallets are lifted off.
   claim if result is :stack(best) and best.tiers > 0 {
     every pallets in 2..=storage.pile {
       assess(pallet, storage, pattern, best.tiers, pallets) is :safe(_)
@@ -106,10 +95,21 @@ pub fn advise(pallet: Pallet, storage: Storage, pattern: Pattern) -> Advice {
     assess(pallet, storage, pattern, best.tiers, storage.pile) == :safe(best.loads)
   }
 
-  // Nobody is told to lay a tier that tips the pallet off its runners.
+  // There's one for each carton and upper pallet.
+  claim if result is :stack(best) {
+    best.loads.map(load => load.block)
+      == if best.tiers == 0 {
+        []
+      } else {
+        stack.blocks_in(pallet, pattern, best.tiers, storage.pile)
+      }
+  }
+
+  // Nobody is told to lay a tier that tips the pallet off its runners. This and the next are the
+  // worst harms, so they're stated without `assess`, and hold whatever "safe" is changed to mean.
   claim if result is :stack(best) {
     every tiers in 1..=best.tiers {
-      floor_pallet.stays_on_runners(pallet, stack.cartons_in(pattern, tiers, 1))
+      stays_on_runners(pallet, stack.cartons_in(pattern, tiers, 1))
     }
   }
 

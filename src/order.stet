@@ -58,12 +58,15 @@ pub fn fill(
       and stated.height == height_of(pattern, sent.last.tiers)
   }
 
-  // Just those cartons are safe on a single pallet, and don't tip it off its runners.
+  // Just those cartons are safe on a single pallet. That they don't tip it is part of being safe,
+  // and is repeated so that it holds whatever "safe" is changed to mean.
   claim if result is some(sent) {
     spec count = sent.last.totals.cartons
-    full.first(count).cartons() == cartons[..count]
-      and full.first(count).assess(pallet, storage) is :safe(_)
-      and stays_on_runners(pallet, cartons[..count])
+    if full.first(count) returns laid and laid.assess(pallet, storage) returns verdict {
+      laid.cartons() == cartons[..count]
+        and verdict is :safe(_)
+        and stays_on_runners(pallet, cartons[..count])
+    }
   }
 
   // Its first `needed` cartons would finish the order, and one less wouldn't.
@@ -94,6 +97,8 @@ pub fn fill(
 // A partly filled tier can tip or crush a stack that the whole tier balances, so cartons are added
 // until it's safe. A whole tier is known to be, since the recommended stack is safe on the way up.
 fn last_pallet(pallet: Pallet, storage: Storage, full: Cargo, books: Int) -> LastPallet {
+  proved require 0 < books <= full.cartons().sum(books_of)
+
   cartons = stack.list_cartons(full.pattern, full.tiers, 1)
   needed = fewest_that_hold(cartons, books)
   var count = needed

@@ -117,23 +117,26 @@ pub fn explain(
   tiers: Size,
   fault: Fault,
 ) -> Fault {
-  proved require assess(pallet, storage, pattern, tiers) == :unsafe(fault)
+  proved require if fault is :tips(_) { balance.settle(Stack(pallet, pattern, tiers)) fails :tips }
 
-  // The pallet is only said to tip if its cartons stand and bear their loads.
+  // A carton that tips is named, and the pallet is only said to tip if its cartons stand and bear
+  // their loads. Any other fault stays as it is.
   spec whole = Stack(pallet, pattern, tiers)
-  claim match result {
-    :too_tall(_) | :too_heavy(_) => result == fault
-    :tips_pallet => result == fault
-      and loads.solve(whole) returns solved
-      and every load in solved { is_borne(storage, load) }
-    :tips(named) =>
-      loads.solve(whole) fails :tips and named == whole.blocks[balance.find_falling(whole)]
-    :unsettled => loads.solve(whole) fails :unsettled
-    :crushes(load) =>
-      loads.solve(whole) returns solved and solved.has(load) and not is_borne(storage, load)
+  claim if fault is :tips(_) | :tips_pallet {
+    match result {
+      :tips(named) =>
+        balance.settle(whole) fails :tips and named == whole.blocks[balance.find_falling(whole)]
+      :tips_pallet => result == fault
+        and loads.solve(whole) returns solved
+        and every load in solved { is_borne(storage, load) }
+      :unsettled => loads.solve(whole) fails :unsettled
+      :crushes(load) =>
+        loads.solve(whole) returns solved and solved.has(load) and not is_borne(storage, load)
+      :too_tall(_) | :too_heavy(_) => false
+    }
+  } else {
+    result == fault
   }
-
-  claim if fault is not :tips(_) | :tips_pallet { result == fault }
 
   if fault is not :tips(_) | :tips_pallet { return fault }
   built = Stack(pallet, pattern, tiers)

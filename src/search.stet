@@ -1,5 +1,6 @@
-// Searches for the tallest safe stack, first on a single pallet and then in a pile.
-import ./floor_pallet
+// Searches for the tallest safe stack, first on a single pallet and then in a pile. The claims here
+// are steps toward those of `advice.advise`.
+import ./floor_pallet { stays_on_runners }
 import ./layout { Pallet, Pattern }
 import ./loads { Load }
 import ./safety { Assessment, Fault, assess, explain, is_borne }
@@ -25,21 +26,24 @@ pub data Recommendation {
 // a further tier would have steadied it. The height limit ends the search if nothing else does.
 pub fn tallest_alone(pallet: Pallet, storage: Storage, pattern: Pattern) -> Recommendation {
   claim every tiers in 1..=result.tiers { assess(pallet, storage, pattern, tiers) is :safe(_) }
-  claim every tiers in 1..=result.tiers {
-    floor_pallet.stays_on_runners(pallet, stack.cartons_in(pattern, tiers, 1))
-  }
-
   claim assess(pallet, storage, pattern, result.tiers + 1) is :unsafe(fault)
     and result.obstacle
       == Obstacle { fault: explain(pallet, storage, pattern, result.tiers + 1, fault) }
   claim result.totals == add_up(pattern, result.tiers) and result.pile is none
-  claim every load in result.loads { is_borne(storage, load) }
   claim if result.tiers == 0 {
     result.loads.is_empty()
   } else {
     assess(pallet, storage, pattern, result.tiers) == :safe(result.loads)
-      and result.loads.map(load => load.block) == stack.blocks_in(pallet, pattern, result.tiers, 1)
   }
+
+  // These repeat what "safe" means. A claim that calls `assess` only covers the calls that return,
+  // and it's only here, where they're made, that the prover knows that they do.
+  claim every tiers in 1..=result.tiers {
+    stays_on_runners(pallet, stack.cartons_in(pattern, tiers, 1))
+  }
+
+  claim every load in result.loads { is_borne(storage, load) }
+  claim result.loads.map(load => load.block) == stack.cartons_in(pattern, result.tiers, 1)
 
   var tiers: Size = 0, safe_loads = List<Load>()
   loop {
