@@ -1,32 +1,78 @@
 # Book pallet load paths
 
-Works out how weight passes down through a pallet of book cartons. For each tier pattern it reports
-the tallest safe stack in damp storage, the books that it holds, and its most loaded cartons. The
-pallet may be slatted, and stored in a pile of up to four. It can also work out the pallets for an order.
+This command tells a book distributor how many tiers of cartons a pallet can safely hold. Bottom cartons
+crush when heavy titles are stacked across gaps or hang over the pallet's edge, and more so in damp storage.
+You describe the pallet, the cartons and the ways of laying them in a *plan*. The command works out how the
+weight passes down, and reports the tallest safe stack, the books in it and its most loaded cartons.
+
+## A first plan
+
+This plan is in examples/first.plan. It lays ten cartons of novels in each tier, for storage at 80% humidity.
+Its lengths are in millimeters, and its weights and strengths in kilograms.
+
+    pallet length=1200 width=1000 max-height=1800 max-load=1200
+    storage humidity=80 safety=1.5
+    carton novels length=400 width=300 height=220 weight=14.5 strength=210 books=32
+
+    pattern column
+      tier
+        place novels x=0 y=0 columns=3 rows=2
+        place novels x=0 y=600 columns=4 turned
+
+Build the command and run it on that plan, from the top of this project:
+
+    stet build -o out/pallet
+    out/pallet examples/first.plan
+
+It prints this report:
+
+    Pallet 1200 x 1000 mm, loaded to at most 1800 mm and 1200 kg.
+    At 80% humidity, cartons keep 68% of their strength. The safety factor is 1.5.
+
+    Pattern column: 7 tiers, 2,240 books
+      70 cartons, 1540 mm high, 1015 kg.
+      Tier 8 would crush novels at (0, 0) in tier 1: 101.5 kg effective, 95.2 kg allowed.
+
+      most loaded           tier  carries kg  effective kg  allowed kg  used
+      novels at (0, 0)         1        87.0          87.0        95.2   92%
+      novels at (400, 0)       1        87.0          87.0        95.2   92%
+      novels at (800, 0)       1        87.0          87.0        95.2   92%
+      novels at (0, 300)       1        87.0          87.0        95.2   92%
+      novels at (400, 300)     1        87.0          87.0        95.2   92%
+
+So seven tiers are safe, and an eighth would crush a carton at the bottom. In the table, a carton *carries*
+the weight that's on top of it. Its *effective* load is higher than that if it's pressed unevenly, and has to
+stay within the load that it's *allowed* in this storage. Read [Take care](#take-care) before you rely on a report.
 
 ## Running it
 
-Build it with `stet release -o out/pallet`, and then:
+A plan can have several patterns, as examples/warehouse.plan does, and each gets its own part of the report.
+Give `-` in place of the file to read the plan from standard input. There are three options:
 
-    out/pallet examples/warehouse.plan           # a report on each pattern
-    out/pallet examples/warehouse.plan --top 2   # list 2 of the most loaded cartons, not 5
-    out/pallet examples/warehouse.plan --paths   # also what each carton passes to each one below
-    out/pallet - < examples/warehouse.plan       # read the plan from standard input
-    out/pallet examples/warehouse.plan --order 5000   # also the pallets that 5,000 books take
+- `--top 2` lists two of the most loaded cartons, in place of five.
+- `--paths` also lists the weight that each carton passes to each one below it.
+- `--order 5000` also says how many pallets that many books take. It takes from 1 to 100,000,000.
 
-Part of the report, with `--top 2`:
+The command exits with 0 if every pattern gives a stack, 1 if a pattern fails, 2 if the plan or the command
+line is refused, and 3 if the report couldn't be written. If the reader of a pipe goes away, as `head`
+does, it ends quietly with 141.
 
-    Pattern overhanging: 5 tiers, 1,600 books
-      50 cartons, 1100 mm high, 725 kg.
-      Tier 6 would crush novels at (-40, 0) in tier 1: 107.407 kg effective, 95.2 kg allowed.
+A usual pallet takes well under a second. Time and memory grow steeply with the cartons in a tier:
+40 tiers of 48 take about 2 seconds, and 30 tiers of 130 about 15. A pile of 4 with 40 tiers of 48
+takes 10 to 35 seconds. An order solves one more stack for a partly filled tier, and at most one for each
+carton that has to be added.
 
-      most loaded           tier  carries kg  effective kg  allowed kg  used
-      novels at (-40, 0)       1        58.0          85.9        95.2   91%
-      novels at (-40, 300)     1        58.0          85.9        95.2   91%
+### Piles
 
-For a pile, such as the one in examples/piled.plan, the heading and totals are still one pallet's, but
-the tables show the whole pile. Pallet 1 is the lowest, and each numbers its tiers from 1. In the load
-paths, an upper pallet is "the pallet", in tier 0.
+Loaded pallets can be stored on each other, in a *pile* of up to four. The plan in examples/piled.plan has
+slatted pallets in a pile of two.
+
+    out/pallet examples/piled.plan --top 1
+
+It prints this report:
+
+    Pallet 1200 x 1000 mm, loaded to at most 1200 mm and 800 kg.
+    At 60% humidity, cartons keep 91% of their strength. The safety factor is 1.5.
 
     Pattern column: 3 tiers, 960 books
       30 cartons, 660 mm high, 435 kg.
@@ -36,19 +82,45 @@ paths, an upper pallet is "the pallet", in tier 0.
       most loaded         pallet  tier  carries kg  effective kg  allowed kg  used
       novels at (0, 300)       1     3        54.3         216.7       242.7   90%
 
-With `--order`, which takes from 1 to 100,000,000 books, each pattern that gives a stack gets two more
-lines. If its recommended tiers hold no books, one line says that the order can't be filled.
+The heading and the totals under it are still one pallet's, but the tables show the whole pile. Pallet 1 is the
+lowest, and each numbers its tiers from 1. In the load paths, an upper pallet is "the pallet", in tier 0.
 
-      An order of 5,000 books takes 3 pallets, holding 5,024 books.
-      The last has 17 cartons in 2 tiers: 544 books, 440 mm high, 246.5 kg.
+### Orders
 
-If the last pallet needs more cartons to be safe than to finish the order, a third line says so.
+This plan is in examples/interlocked.plan.
 
+    pallet length=1200 width=1000 max-height=1100
+    storage humidity=50
+    carton atlases length=420 width=310 height=220 weight=14 strength=49 books=30
+
+    pattern interlocked
+      tier
+        place atlases x=180 y=35 columns=2 rows=3
+      tier
+        place atlases x=135 y=80 columns=3 rows=2 turned
+
+This command asks what to send for an order of 390 books:
+
+    out/pallet examples/interlocked.plan --order 390 --top 1
+
+It prints this report:
+
+    Pallet 1200 x 1000 mm, loaded to at most 1100 mm.
+    At 50% humidity, cartons keep 100% of their strength. The safety factor is 1.
+
+    Pattern interlocked: 3 tiers, 540 books
+      18 cartons, 660 mm high, 252 kg.
+      Tier 4 would crush atlases at (180, 35) in tier 1: 66.679 kg effective, 49 kg allowed.
+      An order of 390 books takes 1 pallet, holding 480 books.
+      The last has 16 cartons in 3 tiers: 480 books, 660 mm high, 224 kg.
       Don't take any off: 13 cartons would finish the order, but wouldn't be safe.
 
-It exits with 0 if every pattern gives a stack, 1 if a pattern fails, 2 if the plan or the command
-line is refused, and 3 if the report couldn't be written. If the reader of a pipe goes away, as `head`
-does, it ends quietly with 141.
+      most loaded           tier  carries kg  effective kg  allowed kg  used
+      atlases at (180, 35)     1        27.4          46.0        49.0   94%
+
+Each pattern that gives a stack gets the lines on the order and its last pallet. "Don't take any off" only
+follows if that pallet needs more cartons to be safe than to finish the order. If the recommended tiers
+hold no books, one line says that the order can't be filled.
 
 ## Writing a plan
 
@@ -59,15 +131,6 @@ A line ends with LF or CR LF. A plan is refused if anything but white space foll
 even in a comment, since an editor may show that as two lines. Lines are numbered by their LFs.
 Only a stray CR is refused in this way. A form feed, a vertical tab, U+0085, U+2028 or U+2029 doesn't end a
 comment, so what follows it on that line is ignored, even if an editor shows it on a new one.
-
-    pallet length=1200 width=1000 max-height=1800 max-load=1200
-    storage humidity=80 safety=1.5
-    carton novels length=400 width=300 height=220 weight=14.5 strength=210 books=32
-
-    pattern column
-      tier
-        place novels x=0 y=0 columns=3 rows=2
-        place novels x=0 y=600 columns=4 turned
 
 | Line | Meaning |
 |-|-|
@@ -108,13 +171,16 @@ Tiers are added until the next would crush a carton, tip some over, tip the pall
 For a pile, the advice is the most tiers that can be built in that way, and that are also safe in every
 pile of finished pallets from 2 up to `pile`.
 
-An order takes the fewest pallets that hold it with no more than the recommended tiers on each. All but the
-last are full. The last has just enough cartons to finish it, laid tier by tier in the plan's order, and a `place` line lays its
-cartons along x, row by row. If that partly filled tier would be unsafe, the next cartons are added until
-it isn't. So **send all the cartons that are stated,** even if fewer would hold the order. The last
-pallet is stored by itself, whatever `pile` says.
+An order takes the fewest pallets that hold it with no more than the recommended tiers on each, and all but
+the last are full. The last has just enough cartons to finish it, laid tier by tier in the plan's order, and a
+`place` line lays its cartons along x, row by row. If that partly filled tier would be unsafe, the next cartons
+are added until it isn't. So **send all the cartons that are stated,** even if fewer would hold the order. The
+last pallet is stored by itself, whatever `pile` says, but still gets no more than the recommended tiers.
 
-This is a model of a pallet at rest, and hasn't been compared with crush tests. Take care:
+## Take care
+
+This is a model of a pallet at rest, and hasn't been compared with crush tests.
+
 - **An off-center load may be understated,** because of how the pressure under a carton is split. A 20 kg
   carton, 400 mm long, that overhangs by 100 mm, with 10 kg on it 60 mm further out, has an effective load
   of 33 kg. Counting all the pressure that the load adds would give 47 kg.
@@ -127,90 +193,52 @@ This is a model of a pallet at rest, and hasn't been compared with crush tests. 
 - **Fewer tiers aren't always safer in a pile.** With another tier on top, the runners may miss the
   cartons. Only piles with just the recommended tiers on every pallet are known to be safe.
 
-A usual pallet takes well under a second. Time and memory grow steeply with the cartons in a tier:
-40 tiers of 48 take about 2 seconds, and 30 tiers of 130 about 15. A pile of 4 with 40 tiers of 48
-takes 10 to 35 seconds. An order solves one more stack for a partly filled tier, and at most one for each
-carton that has to be added.
+## What's proved and what's only tested
 
-## What's proved, checked and tested
+The rules below are **proved** for every run that gets an answer. Those on loads and on cartons that tip take
+the solver's figures and verdicts as given.
 
-**Proved,** for every run that gets an answer. The rules on loads and tipping take the solver's figures and
-verdicts as given, and it's only tested that those are right.
+- **The plan is read as it's written.** One that's accepted has just the pallet, storage and cartons that its
+  lines give. Overlapping cartons, boards or runners, or a stray CR, are refused with no report and exit code 2.
+- **A pattern fails as unsupported just when a carton's center isn't strictly inside its supports,** in a
+  listed tier or a repeat that fits under the height limit.
+- **The stack that's solved is the one in the plan.** Its cartons and pallets touch wherever they rest on each
+  other, and never across a gap.
+- **The recommended stack is safe after each tier.** It's within the pallet's limits, it doesn't tip the pallet,
+  and no carton's effective load is above its allowed load. In the recommended pile and each smaller one, no
+  carton is overloaded and each upper pallet's center is inside its supports.
+- **No taller stack would do.** Each one, or a tier on its way up, passes a limit, overloads a carton or tips a
+  pallet, or else the solver says that it tips or gives up on it.
+- **The allowed load is what the humidity table and the safety factor give,** rounded down to a gram. Damper
+  storage never raises it.
+- **An order is never short,** and takes the fewest pallets with no more than the recommended tiers on each. Its
+  last pallet is safe by itself, and with fewer cartons it would be short or unsafe. The report says not to take
+  any off just when fewer would finish the order.
+- **The books that are printed** for a stack, a pile or an order are the exact sums over their cartons.
+- **After a whole report, the exit code** is 1 if a pattern fails, and otherwise 0.
 
-The plan:
-- A plan that's accepted has the pallet, boards, runners, storage and pile that its lines give, and each
-  tier has just the cartons that its `place` lines lay, with their sizes, weights, strengths and books,
-  turned or not. Its boards and runners lie within the pallet.
-- A plan is refused if two boards, two runners or two cartons of a tier overlap, or if anything but white
-  space follows a CR on its line. A refused plan gets no report, and exits with 2.
+Two things are **checked on every run,** in floating point, and it's only tested that the checks are right.
+Loads are only used once the forces on every carton and upper pallet cancel, to a billionth of the weight that
+it passes down. The solver only says that a stack tips once it has found a way for it to fall.
 
-Supports:
-- A pattern fails as unsupported if a carton's center isn't strictly inside its supports, and only then.
-  That covers the listed tiers, and the repeats that fit under the height limit. The carton that's named is
-  an unsupported one, in the lowest tier that has any.
-- In a recommended pile, each upper pallet's center is strictly inside its supports.
-- The stack that's solved has just the pattern's cartons on each pallet, and the upper pallets. They touch
-  wherever they overlap what's just below, except in a gap between boards or runners. They touch nowhere
-  else, and no contact counts twice.
+The rest is **only tested:**
 
-The recommended stack:
-- It keeps to the pallet's height and load limits.
-- After each tier on the way up, the center of weight of the pallet and its cartons is strictly inside the
-  outline around its runners. A tier is only said to tip the pallet if that center isn't, and if the stack
-  is within the limits, stands and crushes no carton.
-- No carton's effective load is above its allowed load, and no carton is left out. That holds after each
-  tier on the way up, and in the recommended pile and every smaller one. An effective load allows for the
-  highest pressure that the solver found on the carton's lid.
-- The allowed load is exactly what the table above and the safety factor give, rounded down to a gram.
-  It's never above the dry strength, and never rises with humidity or the safety factor.
-- Every taller stack is turned down, on the way up or in one of the piles. The reason that's found for one
-  more tier is a single pallet's if there is one, and otherwise the smallest unsafe pile's.
-- A stack or a pile is only turned down if it passes a limit, overloads a carton, tips its pallet or leaves
-  an upper pallet unsupported, or if the solver says that it tips or gives up. The solver only gives up
-  after 200 steps, when it can find no next step, or when a load is too large to count.
-- When a carton is said to tip, the solver finds a balance with it and all the cartons before it held still.
-  With just those before it held, it finds that the stack tips, or else gives up on two kinds of springs.
+- The solver's loads are compared with cases solved by hand and with the laws of rigid blocks, and its verdicts
+  with statics, on random stacks and piles. It may give no verdict within 0.5 mm of tipping, or for a gram beside
+  100 tonnes on a square millimeter.
+- Tests check which cartons are listed as most loaded, and that the right one is said to crush or to tip. Within
+  about 0.0001 mm of its edge, a carton can be taken to be on the wrong side.
+- Tests check that a correct plan is accepted, that other mistakes are refused, and that the options are read as
+  they're typed.
+- Tests check how the rest of the report is printed, including both tables, the line on one more tier, and every
+  height and weight.
 
-Orders:
-- An order's pallets never hold fewer books than were ordered. Their stated books, and the last one's, are
-  the exact sums over their cartons.
-- They're the fewest pallets that hold it with no more than the recommended tiers on any. That limit is
-  kept for the last pallet too, even where it could safely hold more because it isn't piled.
-- The report says that an order can't be filled if the recommended tiers hold no books, and only then.
-- The last pallet has the first cartons of a full one, in the plan's order, and its tiers, height and weight
-  are theirs. Once they're all laid, it's within the pallet's limits, it doesn't tip the pallet, and no
-  carton's effective load is above its allowed load. With any fewer cartons, the order would be short or
-  that stack turned down.
-- The report says not to take any off if fewer of those cartons would finish the order, and only then. The
-  number that it gives is the fewest that would.
+`stet prove --list-claims` lists all that's proved, and `stet test --scripts` runs the tests. For a copy that
+others will rely on, build with `stet release -o out/pallet`, which does the proofs and the tests first.
 
-The report:
-- Each pattern gets a heading, which says that it fails or gives its recommended tiers and the exact sum
-  of the books in them. A pile's stated books are the exact sum over all of its cartons.
-- After a whole report, the exit code is 0 if no pattern fails, and otherwise 1. If writing the report
-  fails, other than by a closed pipe, it's 3.
+## Finding your way in the code
 
-**Checked on every run,** in floating point. It's proved that these checks are made, but only tested that
-they're right:
-- Loads are only used once the forces and moments on every carton and upper pallet cancel, to a billionth
-  of the weight that it passes down.
-- A stack is only said to tip once a way for it to fall has been found.
-
-**Only tested:**
-- That the solver finds the balance when there is one. On random stacks and piles, its verdicts are compared
-  with statics alone: one that's said to stand or to tip does, and one with no verdict couldn't stand on
-  contacts 0.5 mm smaller all round.
-  The one known exception is a gram beside 100 tonnes on a square millimeter, which can get no verdict.
-- The pressures and loads themselves, including the part of the effective load that comes from a
-  carton's bottom: against cases solved by hand, against the laws of rigid blocks and the definition
-  above on random stacks and piles, and for lost weight and supports that pull.
-- Which cartons are listed as most loaded, and which one is said to crush.
-- How cartons are held still, and that the one said to tip really falls: against statics, on stacks that are
-  within a gram of an edge. Within about 0.0001 mm of its edge, a carton can be taken to be on the wrong side.
-- That a plan with no mistake is accepted, that mistakes such as a misspelled word or a pile with no
-  pallet weight are refused, and the messages for them.
-- That `--order` is read as it's typed and refused outside its range, and that it leaves the rest of the
-  report the same.
-- How the rest of the report is printed: both tables, the line on one more tier, a full pallet's carton count,
-  and every height and weight. Printing is proved just for each pattern's heading, a pile's size and books,
-  an order's counts of pallets, cartons, tiers and books, and its line on taking none off.
+In src/, main.stet reads a plan with plan.stet, asks advice.stet about each pattern and order.stet about an order,
+and has report.stet put the answers into words. The claims of `advise` and `fill` are the promises about a stack and
+an order. Behind `advise`, search.stet tries each number of tiers, safety.stet judges one stack, and balance.stet is
+the solver. Each module's tests are beside it, and those of the whole command are in main.tests and command/.
