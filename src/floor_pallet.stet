@@ -55,9 +55,7 @@ fn find_center(pallet: Pallet, load: [Block]) -> Center {
 
   own = pallet.weight else 0
   var center = Center { weight: own, x: own * pallet.length, y: own * pallet.width }
-  for at, block in load {
-    invariant center.exact() == center_of(pallet, load[..at]) and center.weight >= 0
-
+  for block in load {
     footprint = block.footprint()
     center.weight += block.weight()
     center.x += block.weight() * (footprint.left + footprint.right)

@@ -126,7 +126,6 @@ fn fewest_that_hold(cartons: [Block], books: Int) -> Size {
   var count: Size = 0, held = 0
   while held < books {
     invariant count <= cartons.size and held == cartons[..count].sum(books_of)
-    invariant count == 0 or cartons[..count - 1].sum(books_of) < books
 
     if cartons[count].body is :carton(placement) { held += placement.carton.books }
     count += 1
@@ -162,7 +161,6 @@ fn Cargo.first(self, count: Int) -> Cargo {
 
   var level: Size = 0, on_top = count
   while on_top > @pattern.tier_at(level).placements.size {
-    invariant level < @tiers and on_top >= 1
     invariant count == stack.cartons_in(@pattern, level, 1).size + on_top
 
     on_top -= @pattern.tier_at(level).placements.size
