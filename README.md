@@ -7,8 +7,9 @@ weight passes down, and reports the tallest safe stack, the books in it and its 
 
 ## A first plan
 
-This plan is in examples/first.plan. It lays ten cartons of novels in each tier, for storage at 80% humidity.
-Its lengths are in millimeters, and its weights and strengths in kilograms.
+This plan is in examples/first.plan. A *tier* is one layer of cartons, and a *pattern* lists the tiers that repeat
+up the stack. This pattern lays ten cartons of novels in every tier, for storage at 80% humidity. Lengths are in
+millimeters, and weights and strengths in kilograms.
 
     pallet length=1200 width=1000 max-height=1800 max-load=1200
     storage humidity=80 safety=1.5
@@ -207,8 +208,8 @@ the solver's figures and verdicts as given.
 - **The recommended stack is safe after each tier.** It's within the pallet's limits, it doesn't tip the pallet,
   and no carton's effective load is above its allowed load. In the recommended pile and each smaller one, no
   carton is overloaded and each upper pallet's center is inside its supports.
-- **No taller stack would do.** Each one, or a tier on its way up, passes a limit, overloads a carton or tips a
-  pallet, or else the solver says that it tips or gives up on it.
+- **No taller stack would do.** On its way up or in one of the piles, each passes a limit, overloads a carton or
+  tips a pallet, or else the solver says that it tips or gives up on it.
 - **The allowed load is what the humidity table and the safety factor give,** rounded down to a gram. Damper
   storage never raises it.
 - **An order is never short,** and takes the fewest pallets with no more than the recommended tiers on each. Its
@@ -221,7 +222,7 @@ Two things are **checked on every run,** in floating point, and it's only tested
 Loads are only used once the forces on every carton and upper pallet cancel, to a billionth of the weight that
 it passes down. The solver only says that a stack tips once it has found a way for it to fall.
 
-The rest is **only tested:**
+These parts are **only tested:**
 
 - The solver's loads are compared with cases solved by hand and with the laws of rigid blocks, and its verdicts
   with statics, on random stacks and piles. It may give no verdict within 0.5 mm of tipping, or for a gram beside
